@@ -1,0 +1,35 @@
+# Notes
+
+## Open questions about the spec
+
+- **What is an "accepted" plan?** The spec says that no accepted plan nests hubs too deeply, and
+  also that a stored plan's page marks the paths that do. So here "accepted" is a verdict, and
+  doesn't mean "stored". A plan that's too deep or too slow is stored and reported as **rejected**.
+  Only a plan with no violation of either kind is **accepted**.
+- **Is a path that's only too deep a "violating path"?** The spec says that those are exactly the
+  paths over the budget. So the page and the download keep two lists apart: the paths over the
+  budget, and the paths that are too deep. A path can be in both.
+- **Who sets the budget and the tier limit?** The spec gives no numbers, and each team designs its
+  own bus, so each plan file states them, along with the cable's delay per meter. A revision can
+  loosen them, so they're shown beside every verdict.
+- **Where is a delay rounded to whole picoseconds?** A cable's delay may have a fraction. The path
+  is summed exactly, and only the sum is rounded, upward. So rounding neither hides a violation nor
+  invents one.
+- **Who may see a plan?** The spec names no accounts, so there are none. Anyone who can reach the
+  server can read every plan and add to it.
+
+## What must always hold
+
+1. I'm told of every root-to-leaf path that's over the budget, and of no other as being over it.
+2. A path's delay is the exact sum of its cables and hubs, however large they are.
+3. A plan that's accepted has no hub deeper than the tier limit, and every path that's too deep is
+   marked.
+4. In a stored plan, no port has two things plugged into it, and every device is reached from the
+   root port by exactly one path.
+5. The cable or hub that's blamed for a slow path is on that path, and nothing on it is slower.
+6. A revision that I've uploaded is never changed or lost, whatever is uploaded later.
+
+## Other rules
+
+- A delay that equals the budget is within it, and so is a depth that equals the tier limit.
+- A hub with nothing plugged into it is a leaf. Its own delay and tier count toward its path.
