@@ -1,0 +1,33 @@
+// These tests run the real server on a simulated network, disk and clock.
+import multipart
+import server/scenarios { Reply, TestClient, anonymous, kill, start, stored_rows }
+
+with scenarios
+
+fn with_server(scenario: fn()) { scenarios.run(main, scenario) }
+
+fn post_form(client: TestClient, path: Str, parts: [multipart.Part]) -> Reply {
+  form = multipart.encode(parts)
+  client.with_header("content-type", form.content_type).call_with_bytes("POST", path, form.body)
+}
+
+fn upload(path: Str, file: [u8], client: TestClient = anonymous()) -> Reply {
+  post_form(client, path, [:file("plan", "plan.json", "application/json", file)])
+}
+
+test "an uploaded file outlasts a crash" {
+  with_server(() => {
+    expect upload("/plans", "a plan").status() == 303
+    kill()
+    start([])
+    expect stored_rows("files").size == 1
+  })
+}
+
+test "an upload has to hold a text file" {
+  with_server(() => {
+    expect post_form(anonymous(), "/plans", [:field("note", "no file")]).status() == 400
+    expect upload("/plans", [0xff, 0xfe]).status() == 422
+    expect stored_rows("files").is_empty()
+  })
+}

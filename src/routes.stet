@@ -1,0 +1,29 @@
+// What each address does.
+import error
+import multipart
+import server/http { Anyone, Request, Response }
+import server/rate
+import server/rules
+import server/verbs { Verbs }
+import ./state { database }
+
+const max_upload_bytes = 2 << 20
+
+type Uploads {}
+Uploads is http.Limit { rate = rate.Rate { name: "uploads", n: 1_000, per: 1h } }
+
+pub fn add_routes(edit router: http.Router<()>) {
+  router.with(http.Options { max_body: max_upload_bytes }, uploads => {
+    uploads.write("POST /plans", add_plan)
+  })
+}
+
+fn add_plan(_: Anyone<Uploads>, request: Request, form: multipart.Form) -> Response {
+  file = form.file("plan") else fail error.bad_request("Choose a plan file to upload.")
+  text = file.content.utf8() else fail error.new(422, "A plan file has to be UTF-8 text.")
+  database.write(request, rules.no_caller(), (state, tx) => {
+    id = tx.new_id()
+    state.files.insert((id, 1), text)
+    http.redirect("/plans/{id}/revisions/1")
+  })
+}
