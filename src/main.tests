@@ -4,6 +4,8 @@ import server/scenarios { Reply, TestClient, anonymous, kill, start, stored_rows
 
 with scenarios
 
+const example: Str = embed "../examples/test-bench.json"
+
 fn with_server(scenario: fn()) { scenarios.run(main, scenario) }
 
 fn post_form(client: TestClient, path: Str, parts: [multipart.Part]) -> Reply {
@@ -17,7 +19,7 @@ fn upload(path: Str, file: [u8], client: TestClient = anonymous()) -> Reply {
 
 test "an uploaded file outlasts a crash" {
   with_server(() => {
-    expect upload("/plans", "a plan").status() == 303
+    expect upload("/plans", example).status() == 303
     kill()
     start([])
     expect stored_rows("files").size == 1
@@ -28,6 +30,14 @@ test "an upload has to hold a text file" {
   with_server(() => {
     expect post_form(anonymous(), "/plans", [:field("note", "no file")]).status() == 400
     expect upload("/plans", [0xff, 0xfe]).status() == 422
+    expect stored_rows("files").is_empty()
+  })
+}
+
+test "a file that isn't a plan is refused with the reason, and isn't stored" {
+  with_server(() => {
+    reply = upload("/plans", example.replace("9001", "-1"))
+    expect reply.status() == 422 and reply.contains(`Line 11: "parts[2].cable_mm"`)
     expect stored_rows("files").is_empty()
   })
 }

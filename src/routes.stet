@@ -5,6 +5,8 @@ import server/http { Anyone, Request, Response }
 import server/rate
 import server/rules
 import server/verbs { Verbs }
+import ./layout
+import ./plan
 import ./state { database }
 
 const max_upload_bytes = 2 << 20
@@ -21,9 +23,18 @@ pub fn add_routes(edit router: http.Router<()>) {
 fn add_plan(_: Anyone<Uploads>, request: Request, form: multipart.Form) -> Response {
   file = form.file("plan") else fail error.bad_request("Choose a plan file to upload.")
   text = file.content.utf8() else fail error.new(422, "A plan file has to be UTF-8 text.")
+  _ = plan.parse(text) catch e { return refusal(e.message) }
   database.write(request, rules.no_caller(), (state, tx) => {
     id = tx.new_id()
     state.files.insert((id, 1), text)
     http.redirect("/plans/{id}/revisions/1")
   })
+}
+
+fn refusal(reason: Str) -> Response {
+  layout.respond(
+    422,
+    "This plan wasn't stored",
+    "<p>{reason}</p><p>Correct the file, and upload it again.</p>",
+  )
 }

@@ -1,0 +1,23 @@
+// What all of the pages share.
+import markup
+import server/http { Response }
+import server/page
+
+const style: Html = embed "style.html"
+
+pub fn respond(status: u16, title: Str, content: Html) -> Response {
+  page.html(status, """
+    <!doctype html>
+    <html lang="en">
+    <meta charset="utf-8">
+    <meta name="viewport" content="width=device-width, initial-scale=1">
+    <title>{title}</title>
+    {style}
+    <header><a href="/">Bus Topology Delay Checker</a></header>
+    <main>
+    <h1>{title}</h1>
+    {content}
+    </main>
+    </html>
+    """)
+}

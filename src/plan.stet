@@ -1,0 +1,55 @@
+// The format of a plan file.
+import json { Json }
+import scan
+
+// The limits are far beyond any real bus. Together they keep the longest possible path, counted in
+// femtoseconds, inside an Int.
+pub const max_parts = 2_000
+
+pub type Millimeters = Int where 0 <= it <= 1_000_000_000
+pub type PicosecondsPerMeter = Int where 1 <= it <= 1_000_000
+pub type HubPicoseconds = Int where 0 <= it <= 1_000_000_000_000
+pub type NonNegative = Int where it >= 0
+pub type Positive = Int where it >= 1
+
+pub type Name = Text
+  where is_name(it), "must be 1 to 64 bytes of printable text, with no space at either end"
+
+fn is_name(text: Str) -> Bool {
+  1 <= text.size <= 64 and text == text.trim() and not text.chars.any(c => c.is_unsafe_to_print())
+}
+
+pub data Bus {
+  budget_ps: NonNegative,
+  tier_limit: NonNegative,
+  cable_ps_per_m: PicosecondsPerMeter,
+}
+
+pub data HubModel { name: Name, ports: Positive, delay_ps: HubPicoseconds }
+
+// The `parent` of the part that's plugged into the root port.
+pub const root_name = "root"
+
+// A hub or a device, along with the cable that leads to it from a port of its parent.
+pub data Part {
+  name: Name,
+  hub_model: Name? = none,  // A device has none.
+  parent: Name,
+  port: Positive = 1,
+  cable_mm: Millimeters,
+}
+
+pub type Parts = List<Part> where 1 <= it.size <= max_parts, "must have 1 to 2,000 entries"
+
+pub data Plan is Json { name: Name, bus: Bus, hub_models: List<HubModel> = [], parts: Parts }
+
+// Why a file isn't a plan, in words for the engineer who wrote it.
+pub data Unreadable { message: Text }
+
+// An unknown field is refused, since a misspelled "hub_model" would turn a hub into a device.
+pub fn parse(file: Str) -> Plan {
+  json.decode_strict<Plan>(file) catch e {
+    line = e.offset.map(at => "Line {scan.position(file, at).line}: ") else ""
+    fail Unreadable { message: "{line}{e}" }
+  }
+}

@@ -1,0 +1,43 @@
+const example: Str = embed "../examples/test-bench.json"
+
+fn complaint(file: Str) -> Text {
+  _ = parse(file) catch e { return e.message }
+  "none"
+}
+
+test "the example is read" {
+  plan = parse(example)
+  expect plan.name == "Test bench"
+  expect plan.bus == Bus { budget_ps: 70_000, tier_limit: 2, cable_ps_per_m: 5_200 }
+  expect plan.hub_models[1] == HubModel { name: "Mini", ports: 2, delay_ps: 9_000 }
+  expect plan.parts.size == 8
+  expect plan.parts[0] == Part { name: "desk", hub_model: "H4", parent: "root", cable_mm: 1_000 }
+  expect plan.parts[2] == Part { name: "camera", parent: "desk", port: 2, cable_mm: 9_001 }
+}
+
+test "a number that's out of range or has a fraction is refused, with its line and field" {
+  length = each("-1", "1000000001", "99999999999999999999", "0.5", "null")
+  expect complaint(example.replace("9001", length)).starts_with(`Line 11: "parts[2].cable_mm"`)
+}
+
+test "a misspelled, repeated or missing field is refused" {
+  expect complaint(example.replace(`"hub_model":`, `"hubmodel":`)).contains("hubmodel")
+  expect complaint(example.replace(`"port": 3`, `"port": 3, "port": 4`)).starts_with("Line 12: ")
+  expect complaint(example.replace(`"tier_limit": 2,`, "")).contains("tier_limit")
+}
+
+test "a name has to be short and printable" {
+  name = each("", " keypad", `key\npad`, `key\u202epad`, "k".repeat(65))
+  expect complaint(example.replace("keypad", name)).contains("printable text")
+  expect parse(example.replace("keypad", "Tastenfeld Süd")).parts[1].name == "Tastenfeld Süd"
+}
+
+fn with_parts(count: Int) -> Text {
+  parts = List.filled(count, `{"name":"a","parent":"root","cable_mm":1}`).join(",")
+  `{"name":"p","bus":{"budget_ps":1,"tier_limit":1,"cable_ps_per_m":1},"parts":[` + parts + "]}"
+}
+
+test "a plan has 1 to 2,000 parts" {
+  expect parse(with_parts(2_000)).parts.size == 2_000
+  expect complaint(with_parts(each(0, 2_001))).contains("1 to 2,000")
+}
