@@ -1,10 +1,9 @@
 // These tests run the real server on a simulated network, disk and clock.
 import multipart
 import server/scenarios { Reply, TestClient, anonymous, kill, start, stored_rows }
+import ./samples { example }
 
 with scenarios
-
-const example: Str = embed "../examples/test-bench.json"
 
 fn with_server(scenario: fn()) { scenarios.run(main, scenario) }
 
@@ -38,6 +37,14 @@ test "a file that isn't a plan is refused with the reason, and isn't stored" {
   with_server(() => {
     reply = upload("/plans", example.replace("9001", "-1"))
     expect reply.status() == 422 and reply.contains(`Line 11: "parts[2].cable_mm"`)
+    expect stored_rows("files").is_empty()
+  })
+}
+
+test "a plan that isn't a tree is refused with the reason, and isn't stored" {
+  with_server(() => {
+    reply = upload("/plans", example.replace(`"port": 3`, `"port": 2`))
+    expect reply.status() == 422 and reply.contains("both plugged into port 2 of “desk”")
     expect stored_rows("files").is_empty()
   })
 }

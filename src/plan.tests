@@ -1,4 +1,4 @@
-const example: Str = embed "../examples/test-bench.json"
+import ./samples { example }
 
 fn complaint(file: Str) -> Text {
   _ = parse(file) catch e { return e.message }

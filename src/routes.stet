@@ -8,6 +8,7 @@ import server/verbs { Verbs }
 import ./layout
 import ./plan
 import ./state { database }
+import ./tree { Tree }
 
 const max_upload_bytes = 2 << 20
 
@@ -23,7 +24,8 @@ pub fn add_routes(edit router: http.Router<()>) {
 fn add_plan(_: Anyone<Uploads>, request: Request, form: multipart.Form) -> Response {
   file = form.file("plan") else fail error.bad_request("Choose a plan file to upload.")
   text = file.content.utf8() else fail error.new(422, "A plan file has to be UTF-8 text.")
-  _ = plan.parse(text) catch e { return refusal(e.message) }
+  parsed = plan.parse(text) catch e { return refusal(e.message) }
+  _ = Tree.of(parsed) catch e { return refusal(e.message()) }
   database.write(request, rules.no_caller(), (state, tx) => {
     id = tx.new_id()
     state.files.insert((id, 1), text)
