@@ -1,6 +1,7 @@
 // What all of the pages share.
+import error
 import markup
-import server/http { Response }
+import server/http { Request, Response }
 import server/page
 
 const style: Html = embed "style.html"
@@ -20,4 +21,8 @@ pub fn respond(status: u16, title: Str, content: Html) -> Response {
     </main>
     </html>
     """)
+}
+
+pub fn error_page(_: Request, failure: error.Error) -> Response {
+  respond(failure.status, "Error {failure.status}", "<p>{failure.public_message()}</p>")
 }

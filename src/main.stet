@@ -7,6 +7,7 @@ import server/auth
 import server/config
 import server/http
 import server/saved_state
+import ./layout
 import ./routes
 import ./state { database }
 
@@ -31,7 +32,7 @@ fn main() {
         port,
         http_config,
         auth.no_sign_in,
-        http.coded_errors,
+        layout.error_page,
         add_routes,
         store: database.upkeep(),
       )

@@ -16,12 +16,23 @@ fn upload(path: Str, file: [u8], client: TestClient = anonymous()) -> Reply {
   post_form(client, path, [:file("plan", "plan.json", "application/json", file)])
 }
 
-test "an uploaded file outlasts a crash" {
+test "an upload leads to its report, which outlasts a crash" {
   with_server(() => {
-    expect upload("/plans", example).status() == 303
+    reply = upload("/plans", example)
+    expect reply.status() == 303
     kill()
     start([])
-    expect stored_rows("files").size == 1
+    page = anonymous().get(reply.header("location"))
+    expect page.status() == 200 and page.contains("<h1>Test bench, revision 1</h1>")
+    expect page.contains("Paths over the budget: 2") and page.contains("too deep: 2")
+  })
+}
+
+test "an unknown plan or revision gets a page that says so" {
+  with_server(() => {
+    first = upload("/plans", example).header("location")
+    reply = anonymous().get(each("/plans/none/revisions/1", "{first}0", "{first}x"))
+    expect reply.status() == 404 and reply.contains("<h1>Error 404</h1>")
   })
 }
 

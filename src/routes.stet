@@ -7,6 +7,8 @@ import server/rules
 import server/verbs { Verbs }
 import ./layout
 import ./plan
+import ./report { Report }
+import ./report_page
 import ./state { database }
 import ./tree { Tree }
 
@@ -16,9 +18,31 @@ type Uploads {}
 Uploads is http.Limit { rate = rate.Rate { name: "uploads", n: 1_000, per: 1h } }
 
 pub fn add_routes(edit router: http.Router<()>) {
+  router.read("GET /plans/:id/revisions/:number", show_report)
   router.with(http.Options { max_body: max_upload_bytes }, uploads => {
     uploads.write("POST /plans", add_plan)
   })
+}
+
+fn show_report(_: Anyone, request: Request, id: Str, number: Int) -> Response {
+  file = stored_file(request, id, number)
+  request.compute(() => {
+    (name, checked) = check_stored(file)
+    layout.respond(200, "{name}, revision {number}", report_page.content(checked))
+  })
+}
+
+fn stored_file(request: Request, id: Str, number: Int) -> Text {
+  error.found(database.read(request, state => state.files.get((id, number))))
+}
+
+// Returns the plan's name and its report.
+fn check_stored(file: Str) -> (Text, Report) {
+  parsed = plan.parse(file) catch _ { panic("a file is only stored if it can be read") }
+  (
+    parsed.name,
+    Report.of(Tree.of(parsed) catch _ { panic("a file is only stored if it's a tree") }),
+  )
 }
 
 fn add_plan(_: Anyone<Uploads>, request: Request, form: multipart.Form) -> Response {

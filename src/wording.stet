@@ -1,0 +1,47 @@
+// How a report's paths and elements are named for people.
+import ./plan { root_name }
+import ./report { Element, Path }
+import ./tree { Tree }
+
+// A longer route loses its middle. Otherwise a report could grow with the square of its plan's
+// size.
+const max_route_parts = 16
+
+pub fn name_at(tree: Tree, at: Size) -> Str { tree.nodes[at].part.name }
+
+pub fn route(tree: Tree, path: Path) -> Text {
+  var names = List<Str>(), next: Size? = path.end
+  while next is some(at) {
+    names.push(name_at(tree, at))
+    next = tree.nodes[at].upstream
+  }
+
+  names.reverse()
+  if names.size <= max_route_parts { return "{root_name} → {names.join(" → ")}" }
+
+  kept = max_route_parts / 2
+  start = names.first_items(kept).join(" → ")
+  finish = names.last_items(kept).join(" → ")
+  "{root_name} → {start} → ({names.size - max_route_parts} more) → {finish}"
+}
+
+pub fn slowest_element(tree: Tree, path: Path) -> Text {
+  part = tree.nodes[path.slowest.at].part
+  match path.slowest.kind {
+    :cable => "cable from {part.parent} to {part.name}"
+    :hub => "hub {part.name}"
+  }
+}
+
+// Every hub adds one tier, so the blame for a path's depth goes to the first that doesn't fit.
+pub fn first_too_deep(tree: Tree, path: Path) -> Text {
+  at = path.first_too_deep else panic("a path that's too deep has a hub past the limit")
+  "hub {name_at(tree, at)}"
+}
+
+type Picoseconds = Decimal(3)
+
+// The exact delay, which for a cable may have a fraction.
+pub fn picoseconds(element: Element) -> Text {
+  Picoseconds.units(element.delay_fs).text().without_trailing_zeros()
+}
