@@ -59,3 +59,18 @@ test "a plan that isn't a tree is refused with the reason, and isn't stored" {
     expect stored_rows("files").is_empty()
   })
 }
+
+test "the report links to its violations, and to the file as it was uploaded" {
+  with_server(() => {
+    file = example.replace("Test bench", `Bänk \"2\" / ../x`)
+    address = upload("/plans", file).header("location")
+    page = anonymous().get(address)
+    expect page.contains("{address}/violations.csv") and page.contains("{address}/plan.json")
+
+    sheet = anonymous().get("{address}/violations.csv")
+    expect sheet.header("content-type") == "text/csv; charset=utf-8"
+    expect sheet.header("content-disposition").starts_with("attachment")
+    expect sheet.body.count("over_budget") == 2 and sheet.body.count("too_deep") == 2
+    expect anonymous().get("{address}/plan.json").body == file
+  })
+}

@@ -4,11 +4,13 @@ import multipart
 import server/http { Anyone, Request, Response }
 import server/rate
 import server/rules
+import server/sheets
 import server/verbs { Verbs }
 import ./layout
 import ./plan
 import ./report { Report }
 import ./report_page
+import ./report_sheet
 import ./state { database }
 import ./tree { Tree }
 
@@ -19,6 +21,8 @@ Uploads is http.Limit { rate = rate.Rate { name: "uploads", n: 1_000, per: 1h } 
 
 pub fn add_routes(edit router: http.Router<()>) {
   router.read("GET /plans/:id/revisions/:number", show_report)
+  router.read("GET /plans/:id/revisions/:number/violations.csv", download_violations)
+  router.read("GET /plans/:id/revisions/:number/plan.json", download_plan)
   router.with(http.Options { max_body: max_upload_bytes }, uploads => {
     uploads.write("POST /plans", add_plan)
   })
@@ -28,8 +32,30 @@ fn show_report(_: Anyone, request: Request, id: Str, number: Int) -> Response {
   file = stored_file(request, id, number)
   request.compute(() => {
     (name, checked) = check_stored(file)
-    layout.respond(200, "{name}, revision {number}", report_page.content(checked))
+    layout.respond(
+      200,
+      "{name}, revision {number}",
+      """
+        <nav>
+        <a href="/plans/{id}/revisions/{number}/violations.csv">Download the violations</a>
+        <a href="/plans/{id}/revisions/{number}/plan.json">Download the plan file</a>
+        </nav>
+        {report_page.content(checked)}
+        """,
+    )
   })
+}
+
+fn download_violations(_: Anyone, request: Request, id: Str, number: Int) -> Response {
+  file = stored_file(request, id, number)
+  request.compute(() => {
+    (name, checked) = check_stored(file)
+    sheets.download("{name} revision {number} violations.csv", report_sheet.violations(checked))
+  })
+}
+
+fn download_plan(_: Anyone, request: Request, id: Str, number: Int) -> Response {
+  http.download("plan revision {number}.json", stored_file(request, id, number).into_bytes())
 }
 
 fn stored_file(request: Request, id: Str, number: Int) -> Text {

@@ -1,0 +1,26 @@
+import ./plan
+import ./samples { example }
+
+fn rows_for(file: Str) -> List<Text> {
+  var sheet = violations(Report.of(Tree.of(plan.parse(file))))
+  csv.rows(sheet.take_text(), ',').map(cells => cells.join("|"))
+}
+
+test "the sheet has a row for each violation" {
+  expect rows_for(example) == [
+    "violation|leaf|path|delay_ps|budget_ps|tiers|tier_limit|contributor|contributor_delay_ps",
+    "over_budget|camera|root → desk → camera|72006|70000|1|2|cable from desk to camera|46805.2",
+    "over_budget|logger|root → desk → rack → shelf → logger|73360|70000|3|2|hub desk|20000",
+    "too_deep|probe|root → desk → rack → shelf → probe|56460|70000|3|2|hub shelf|",
+    "too_deep|logger|root → desk → rack → shelf → logger|73360|70000|3|2|hub shelf|",
+  ]
+}
+
+test "an accepted plan's sheet has only the headings" {
+  expect rows_for(example.replace("70000", "80000").replace(`limit": 2`, `limit": 3`)).size == 1
+}
+
+test "a name stays in its cell, and can't run as a formula" {
+  rows = rows_for(example.replace("camera", `=SUM(1,\"2\")`))
+  expect rows[1].starts_with(`over_budget|'=SUM(1,"2")|root → desk → =SUM(1,"2")|72006|`)
+}
