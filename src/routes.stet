@@ -7,11 +7,12 @@ import server/rules
 import server/sheets
 import server/verbs { Verbs }
 import ./layout
+import ./list_pages { Entry }
 import ./plan
 import ./report { Report }
 import ./report_page
 import ./report_sheet
-import ./state { database }
+import ./state { Revision, Summary, database }
 import ./tree { Tree }
 
 const max_upload_bytes = 2 << 20
@@ -20,11 +21,31 @@ type Uploads {}
 Uploads is http.Limit { rate = rate.Rate { name: "uploads", n: 1_000, per: 1h } }
 
 pub fn add_routes(edit router: http.Router<()>) {
+  router.read("GET /plans/:id", show_history)
   router.read("GET /plans/:id/revisions/:number", show_report)
   router.read("GET /plans/:id/revisions/:number/violations.csv", download_violations)
   router.read("GET /plans/:id/revisions/:number/plan.json", download_plan)
   router.with(http.Options { max_body: max_upload_bytes }, uploads => {
     uploads.write("POST /plans", add_plan)
+    uploads.write("POST /plans/:id/revisions", add_revision)
+  })
+}
+
+const page_size = 50
+
+data Paging is http.Query { from: Text = "" }
+
+fn show_history(_: Anyone, request: Request, id: Str, paging: Paging) -> Response {
+  database.read(request, state => {
+    latest = error.found(state.revisions.get((id, error.found(state.plans.get(id)))))
+    revisions = state.revisions.all()
+      .under(id)
+      .reversed()
+      .page(paging.from, page_size, (key, revision) => {
+        some(Entry { plan_id: id, number: key.1, revision })
+      })
+
+    layout.respond(200, latest.summary.name, list_pages.history(id, revisions))
   })
 }
 
@@ -37,6 +58,7 @@ fn show_report(_: Anyone, request: Request, id: Str, number: Int) -> Response {
       "{name}, revision {number}",
       """
         <nav>
+        <a href="/plans/{id}">See all revisions, or add one</a>
         <a href="/plans/{id}/revisions/{number}/violations.csv">Download the violations</a>
         <a href="/plans/{id}/revisions/{number}/plan.json">Download the plan file</a>
         </nav>
@@ -72,14 +94,26 @@ fn check_stored(file: Str) -> (Text, Report) {
 }
 
 fn add_plan(_: Anyone<Uploads>, request: Request, form: multipart.Form) -> Response {
-  file = form.file("plan") else fail error.bad_request("Choose a plan file to upload.")
-  text = file.content.utf8() else fail error.new(422, "A plan file has to be UTF-8 text.")
-  parsed = plan.parse(text) catch e { return refusal(e.message) }
-  _ = Tree.of(parsed) catch e { return refusal(e.message()) }
+  store_upload(request, form, plan_id: none)
+}
+
+fn add_revision(_: Anyone<Uploads>, request: Request, id: Str, form: multipart.Form) -> Response {
+  store_upload(request, form, plan_id: id)
+}
+
+// With no `plan_id`, this starts a new plan.
+fn store_upload(request: Request, form: multipart.Form, plan_id: Str?) -> Response {
+  upload = form.file("plan") else fail error.bad_request("Choose a plan file to upload.")
+  file = upload.content.utf8() else fail error.new(422, "A plan file has to be UTF-8 text.")
+  parsed = plan.parse(file) catch e { return refusal(e.message) }
+  wired = Tree.of(parsed) catch e { return refusal(e.message()) }
+  summary = Summary.of(parsed.name, Report.of(wired))
+
   database.write(request, rules.no_caller(), (state, tx) => {
-    id = tx.new_id()
-    state.files.insert((id, 1), text)
-    http.redirect("/plans/{id}/revisions/1")
+    if plan_id is some(known) and not state.plans.has(known) { fail error.not_found() }
+    id: Text = plan_id else tx.new_id()
+    number = state.add_revision(id, Revision { uploaded: tx.now, summary }, file)
+    http.redirect("/plans/{id}/revisions/{number}")
   })
 }
 

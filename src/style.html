@@ -5,6 +5,7 @@
   h2 { margin: 2rem 0 .5rem; font-size: 1.2rem; }
   a { color: #0b57b8; }
   nav a { margin-right: 1.25rem; }
+  form { background: #f3f5f8; padding: 1rem; border-radius: .4rem; }
   table { border-collapse: collapse; width: 100%; }
   th, td { text-align: left; vertical-align: top; padding: .35rem .6rem; border-bottom: 1px solid #e3e7ec; }
   th { background: #f3f5f8; font-size: .85rem; }

@@ -1,0 +1,55 @@
+// The pages that list revisions, and take new ones.
+import markup
+import time
+import server/store { Page }
+import ./report_page
+import ./state { Revision }
+
+pub data Entry { plan_id: Text, number: Int, revision: Revision }
+
+pub fn history(plan_id: Str, revisions: Page<Entry>) -> Html {
+  """
+    <form method="post" action="/plans/{plan_id}/revisions" enctype="multipart/form-data">
+    {upload_fields("Upload a revision")}
+    </form>
+    <h2>Revisions</h2>
+    {entry_table(revisions)}
+    """
+}
+
+fn upload_fields(action: Str) -> Html {
+  """
+    <label>Plan file <input type="file" name="plan" required></label>
+    <button>{action}</button>
+    """
+}
+
+fn entry_table(entries: Page<Entry>) -> Html {
+  older: Html = if entries.next is some(cursor) {
+    "<p><a href='?from={cursor}'>Older</a></p>"
+  } else {
+    ""
+  }
+
+  """
+    <table>
+    <tr><th>Report<th>Uploaded (UTC)<th>Verdict<th class="number">Budget<th class="number">Paths over it
+    <th class="number">Tier limit<th class="number">Paths past it
+    {entries.items.map(entry_row)}</table>
+    {older}
+    """
+}
+
+fn entry_row(entry: Entry) -> Html {
+  summary = entry.revision.summary
+  """
+    <tr><td><a href="/plans/{entry.plan_id}/revisions/{entry.number}">{summary.name}, revision {entry.number}</a>
+    <td>{to_the_minute(entry.revision.uploaded)}<td>{report_page.verdict(summary.is_accepted)}
+    <td class="number">{report_page.ps(summary.bus.budget_ps)}<td class="number">{summary.paths_over_budget}
+    <td class="number">{summary.bus.tier_limit}<td class="number">{summary.paths_too_deep}
+    """
+}
+
+fn to_the_minute(moment: Moment) -> Text {
+  time.format(moment).first_bytes("2027-01-07T10:30".size).replace("T", " ")
+}
