@@ -1,4 +1,4 @@
-// The pages that list revisions, and take new ones.
+// The pages that list plans and revisions, and take new ones.
 import markup
 import time
 import server/store { Page }
@@ -6,6 +6,25 @@ import ./report_page
 import ./state { Revision }
 
 pub data Entry { plan_id: Text, number: Int, revision: Revision }
+
+const example: Str = embed "../examples/test-bench.json"
+
+pub fn home(latest: Page<Entry>) -> Html {
+  """
+    <form method="post" action="/plans" enctype="multipart/form-data">
+    {upload_fields("Check a new plan")}
+    </form>
+    <details>
+    <summary>What a plan file looks like</summary>
+    <p>Each part names its parent, the parent's port and the length of the cable between them.
+    A part with a hub_model is a hub, and any other is a device. Delays are in picoseconds, and the
+    tier limit is the most hubs that a path may have.</p>
+    <pre>{example}</pre>
+    </details>
+    <h2>The latest revision of each plan</h2>
+    {entry_table(latest)}
+    """
+}
 
 pub fn history(plan_id: Str, revisions: Page<Entry>) -> Html {
   """
@@ -25,6 +44,7 @@ fn upload_fields(action: Str) -> Html {
 }
 
 fn entry_table(entries: Page<Entry>) -> Html {
+  if entries.items.is_empty() { return "<p>Nothing has been uploaded yet.</p>" }
   older: Html = if entries.next is some(cursor) {
     "<p><a href='?from={cursor}'>Older</a></p>"
   } else {

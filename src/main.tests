@@ -154,3 +154,25 @@ test "whatever fails, no revision is lost, and a retry doesn't store one twice" 
     expect anonymous().get("{address}/revisions/3").status() == 404
   })
 }
+
+test "the home page has the upload form, and each plan's latest revision" {
+  with_server(() => {
+    empty = anonymous().get("/")
+    expect empty.contains(`action="/plans"`) and empty.contains("Nothing has been uploaded")
+
+    first = start_plan()
+    second = start_plan()
+    _ = upload("{first}/revisions", example.replace("Test bench", "<i>Renamed"))
+    home = anonymous().get("/").body
+    expect home.contains("{first}/revisions/2") and not home.contains("{first}/revisions/1")
+    expect home.cut_text(first).0.contains("{second}/revisions/1")
+    expect home.contains("&lt;i&gt;Renamed, revision 2")
+  })
+}
+
+test "another site's form can't upload a plan" {
+  with_server(() => {
+    forged = anonymous().with_header("sec-fetch-site", "cross-site")
+    expect send_form(forged, "/plans", form_with(example)).status() == 403
+  })
+}

@@ -21,6 +21,7 @@ type Uploads {}
 Uploads is http.Limit { rate = rate.Rate { name: "uploads", n: 1_000, per: 1h } }
 
 pub fn add_routes(edit router: http.Router<()>) {
+  router.read("GET /", show_home)
   router.read("GET /plans/:id", show_history)
   router.read("GET /plans/:id/revisions/:number", show_report)
   router.read("GET /plans/:id/revisions/:number/violations.csv", download_violations)
@@ -34,6 +35,17 @@ pub fn add_routes(edit router: http.Router<()>) {
 const page_size = 50
 
 data Paging is http.Query { from: Text = "" }
+
+fn show_home(_: Anyone, request: Request, paging: Paging) -> Response {
+  database.read(request, state => {
+    latest = state.plans.all().reversed().page(paging.from, page_size, (id, number) => {
+      revision = state.revisions.get((id, number)) else panic("a plan has its latest revision")
+      some(Entry { plan_id: id, number, revision })
+    })
+
+    layout.respond(200, "Cabling plans", list_pages.home(latest))
+  })
+}
 
 fn show_history(_: Anyone, request: Request, id: Str, paging: Paging) -> Response {
   database.read(request, state => {

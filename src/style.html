@@ -6,6 +6,8 @@
   a { color: #0b57b8; }
   nav a { margin-right: 1.25rem; }
   form { background: #f3f5f8; padding: 1rem; border-radius: .4rem; }
+  details { margin-top: 1rem; }
+  pre { overflow-x: auto; font-size: .85rem; }
   table { border-collapse: collapse; width: 100%; }
   th, td { text-align: left; vertical-align: top; padding: .35rem .6rem; border-bottom: 1px solid #e3e7ec; }
   th { background: #f3f5f8; font-size: .85rem; }
