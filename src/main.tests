@@ -176,3 +176,9 @@ test "another site's form can't upload a plan" {
     expect send_form(forged, "/plans", form_with(example)).status() == 403
   })
 }
+
+test "an upload of over a megabyte is refused" {
+  with_server(() => {
+    expect upload("/plans", example.pad_end(1_000_000)).status() == 413
+  })
+}

@@ -15,7 +15,9 @@ import ./report_sheet
 import ./state { Revision, Summary, database }
 import ./tree { Tree }
 
-const max_upload_bytes = 2 << 20
+// This has room for the most parts with the longest names, and keeps a file small enough for one
+// row.
+const max_upload_bytes = 1_000_000
 
 type Uploads {}
 Uploads is http.Limit { rate = rate.Rate { name: "uploads", n: 1_000, per: 1h } }
@@ -117,9 +119,10 @@ fn add_revision(_: Anyone<Uploads>, request: Request, id: Str, form: multipart.F
 fn store_upload(request: Request, form: multipart.Form, plan_id: Str?) -> Response {
   upload = form.file("plan") else fail error.bad_request("Choose a plan file to upload.")
   file = upload.content.utf8() else fail error.new(422, "A plan file has to be UTF-8 text.")
-  parsed = plan.parse(file) catch e { return refusal(e.message) }
-  wired = Tree.of(parsed) catch e { return refusal(e.message()) }
-  summary = Summary.of(parsed.name, Report.of(wired))
+  summary = match request.compute(() => check_upload(file)) {
+    :tree(found) => found
+    :refused(reason) => return refusal(reason)
+  }
 
   database.write(request, rules.no_caller(), (state, tx) => {
     if plan_id is some(known) and not state.plans.has(known) { fail error.not_found() }
@@ -127,6 +130,14 @@ fn store_upload(request: Request, form: multipart.Form, plan_id: Str?) -> Respon
     number = state.add_revision(id, Revision { uploaded: tx.now, summary }, file)
     http.redirect("/plans/{id}/revisions/{number}")
   })
+}
+
+type Upload = tree(Summary) | refused(Text)
+
+fn check_upload(file: Str) -> Upload {
+  parsed = plan.parse(file) catch e { return :refused(e.message) }
+  wired = Tree.of(parsed) catch e { return :refused(e.message()) }
+  :tree(Summary.of(parsed.name, Report.of(wired)))
 }
 
 fn refusal(reason: Str) -> Response {

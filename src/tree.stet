@@ -56,20 +56,26 @@ pub fn Miswired.message(self) -> Text {
 }
 
 pub fn Tree.of(plan: Plan) -> Tree {
-  var model_names = Set<Text>()
-  for model in plan.hub_models {
-    if not model_names.add(model.name) { fail Miswired.repeated_model(model.name) }
-  }
-
+  models = by_name(plan.hub_models)
   var tree = Tree { bus: plan.bus }
-  for part in depth_first(plan.parts) { tree.plug_in(part, model_of(part, plan.hub_models)) }
+  for part in depth_first(plan.parts) { tree.plug_in(part, model_of(part, models)) }
 
   tree
 }
 
-fn model_of(part: Part, models: [HubModel]) -> HubModel? {
+fn by_name(models: [HubModel]) -> Map<Text, HubModel> {
+  var named = Map<Text, HubModel>()
+  for model in models {
+    if named.has(model.name) { fail Miswired.repeated_model(model.name) }
+    named[model.name] = model
+  }
+
+  named
+}
+
+fn model_of(part: Part, models: Map<Text, HubModel>) -> HubModel? {
   name = part.hub_model else return none
-  model = models.first_where(model => model.name == name) else fail Miswired.unknown_model(part)
+  model = models.get(name) else fail Miswired.unknown_model(part)
   copy model
 }
 
