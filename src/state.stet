@@ -55,6 +55,7 @@ pub State is saved_state.Stored {
       and revisions.all_old_rows(before.revisions, _ => false)
       and files.all_old_rows(before.files, _ => false)
 
-    tx.guard_rule("a revision is never changed or removed", nothing_is_lost)
+    is_kept = tx.keeps_rule("a revision is never changed or removed", nothing_is_lost)
+    proved require is_kept
   }
 }

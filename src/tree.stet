@@ -1,5 +1,5 @@
 // Joins a plan's parts into a tree, or says why they don't make one.
-import ./plan { Bus, HubModel, Part, Plan, max_parts, root_name }
+import ./plan { Bus, HubModel, Name, Part, Plan, max_parts, root_name }
 
 pub data Node {
   part: Part,
@@ -30,6 +30,59 @@ spec fn are_distinct(a: Part, b: Part) -> Bool {
   a.name != b.name and (a.parent != b.parent or a.port != b.port)
 }
 
+// Whether `stops` are the positions of parts that lead from the root port to the one at `end`. This
+// goes by the names in the plan, and not by `upstream`.
+pub spec fn is_route(nodes: [Node], stops: [Int], end: Int) -> Bool {
+  stops.size > 0
+    and stops[stops.size - 1] == end
+    and every stop in stops { 0 <= stop < nodes.size }
+    and nodes[stops[0]].part.parent == root_name
+    and every i in 1..stops.size { nodes[stops[i]].part.parent == nodes[stops[i - 1]].part.name }
+}
+
+// The positions from the root port to `end`, found by following `upstream`.
+pub spec fn route_to(nodes: [Node], end: Int) -> [Int] {
+  claim every stop in result { 0 <= stop <= end and stop < nodes.size }
+  decreases max(end, 0)
+
+  if not 0 <= end < nodes.size { return [] }
+  if nodes[end].upstream is some(above) and above < end {
+    route_to(nodes, above) + [end]
+  } else {
+    [end]
+  }
+}
+
+// Every part is reached by exactly one path, which is `route_to`.
+pub proof fn has_one_route(tree: Tree, end: Int, stops: [Int]) {
+  require 0 <= end < tree.nodes.size
+  claim is_route(tree.nodes, stops, end) == (stops == route_to(tree.nodes, end))
+
+  has_a_route(tree, end)
+  if is_route(tree.nodes, stops, end) { has_no_other_route(tree, end, stops) }
+}
+
+proof fn has_a_route(tree: Tree, end: Int) {
+  require 0 <= end < tree.nodes.size
+  claim is_route(tree.nodes, route_to(tree.nodes, end), end)
+  decreases end
+
+  if tree.nodes[end].upstream is some(above) { has_a_route(tree, above) }
+}
+
+proof fn has_no_other_route(tree: Tree, end: Int, stops: [Int]) {
+  require is_route(tree.nodes, stops, end)
+  claim stops == route_to(tree.nodes, end)
+  decreases stops.size
+
+  if stops.size > 1 {
+    above = stops[stops.size - 2]
+    prove tree.nodes[end].part.parent == tree.nodes[above].part.name
+    prove tree.nodes[end].upstream is some(upstream) and upstream == above
+    has_no_other_route(tree, above, stops[..stops.size - 1])
+  }
+}
+
 pub type Miswired =
   | repeated_model(Text)
   | unknown_model(Part)
@@ -55,15 +108,37 @@ pub fn Miswired.message(self) -> Text {
   }
 }
 
+spec fn has_its_model(node: Node, models: [HubModel]) -> Bool {
+  name = node.part.hub_model else return node.model is none
+  node.model is some(model) and model.name == name and models.has(model)
+}
+
 pub fn Tree.of(plan: Plan) -> Tree {
+  // The tree is the plan, with no part left out, added or altered.
+  claim if succeeds {
+    result.bus == plan.bus
+      and is_permutation(result.nodes.map(node => node.part), plan.parts)
+      and every node in result.nodes { has_its_model(node, plan.hub_models) }
+  }
+
   models = by_name(plan.hub_models)
   var tree = Tree { bus: plan.bus }
-  for part in depth_first(plan.parts) { tree.plug_in(part, model_of(part, models)) }
+  parts = depth_first(plan.parts)
+  for at, part in parts {
+    invariant tree.bus == plan.bus and tree.nodes.map(node => node.part) == parts[..at]
+    invariant every node in tree.nodes { has_its_model(node, plan.hub_models) }
+
+    tree.plug_in(part, model_of(part, models))
+  }
 
   tree
 }
 
 fn by_name(models: [HubModel]) -> Map<Text, HubModel> {
+  claim if succeeds {
+    every name, model in result { model.name == name and models.has(model) }
+  }
+
   var named = Map<Text, HubModel>()
   for model in models {
     if named.has(model.name) { fail Miswired.repeated_model(model.name) }
@@ -81,6 +156,13 @@ fn model_of(part: Part, models: Map<Text, HubModel>) -> HubModel? {
 
 fn Tree.plug_in(edit self, part: Part, model: HubModel?) {
   require @nodes.size < max_parts
+  claim @bus == old @bus
+  claim if succeeds {
+    @nodes.last() is some(added)
+      and @nodes == old @nodes + [added]
+      and added.part == part
+      and added.model == model
+  }
 
   if part.name == root_name { fail Miswired.reserved_name }
   for node in @nodes {
@@ -107,13 +189,15 @@ fn Tree.upstream_of(self, part: Part) -> Size? {
 
 // Sorts the parts so that each comes after its parent. Those that the root doesn't reach come last.
 fn depth_first(parts: [Part]) -> List<Part> {
+  claim is_permutation(result, parts)
+
   ranks = visiting_order(parts)
   parts.sorted_by(part => ranks.get(part) else parts.size)
 }
 
 fn visiting_order(parts: [Part]) -> Map<Part, Int> {
   var children = parts.sorted_by(part => -part.port).group_by(part => part.parent)
-  var ranks = Map<Part, Int>(), pending = children.swap_remove(root_name) else []
+  var ranks = Map<Part, Int>(), pending = children.swap_remove(Name(root_name)) else []
   while pending.pop() is some(part) {
     // Removing the children ends the walk even if a repeated name makes a loop.
     if children.swap_remove(part.name) is some(below) { pending.append(below) }
