@@ -1,4 +1,4 @@
-import ./plan { HubModel, Millimeters, Part, Plan, max_parts }
+import ./plan { Bus, HubModel, Millimeters, Part, Plan, max_parts }
 import ./samples { device, example, hub, plan_of }
 
 fn report_of(wanted: Plan) -> Report { Report.of(Tree.of(wanted)) }
