@@ -144,7 +144,6 @@ proof fn leaves_are_worst(tree: Tree, at: Int) {
   if tree.nodes.find_where(node => node.part.parent == tree.nodes[at].part.name) is some(child) {
     prove tree.nodes[child].upstream is some(above) and above == at
     leaves_are_worst(tree, child)
-    one_more_stop(tree, at, child)
   }
 }
 
