@@ -1,5 +1,5 @@
 // These break the rules on purpose, so that it's noticed if one is weakened.
-import ./samples { device, plan_of }
+import ./samples { device, hub, plan_of }
 import ./tree { Tree }
 
 fn revision_named(name: Str) -> Revision {
@@ -29,4 +29,11 @@ test "a revision can be added, but never changed or removed, and nor is its plan
   expect not is_allowed(state => state.revisions.put(("a", 1), second))
   expect not is_allowed(state => state.revisions.remove(("a", 1)))
   expect not is_allowed(state => state.plans.remove("a"))
+}
+
+test "a summary counts each kind of violation" {
+  parts = [hub("a", "root"), device("x", "a", 1, cable_mm: 90), device("y", "a", 2)]
+  bus = Bus { budget_ps: 100, tier_limit: 0, cable_ps_per_m: 1_000 }
+  expect Summary.of("p", Report.of(Tree.of(plan_of(parts, bus))))
+    == Summary { name: "p", bus, is_accepted: false, paths_over_budget: 1, paths_too_deep: 2 }
 }
