@@ -33,3 +33,17 @@
 
 - A delay that equals the budget is within it, and so is a depth that equals the tier limit.
 - A hub with nothing plugged into it is a leaf. Its own delay and tier count toward its path.
+- If several cables or hubs on a path are equally slow, the one nearest the root is blamed.
+- Each hub adds one tier, so the blame for a path's depth goes to its first hub past the limit.
+- The root port is a single port, so it takes one child.
+- Names are compared exactly, including their case. No two parts or hub models share one, and no
+  part is called `root`.
+- An unknown field in a plan file is refused. A refusal gives only the first fault that's found.
+- A path of over 16 parts is written with its first and last eight, on the page and in the CSV. Its
+  leaf identifies it, and the page's table of parts has the rest.
+- Paths are listed depth first, in the order of the ports. Lists show 50 entries, newest first.
+- A plan is listed under the name in its latest revision. Two plans may have the same name.
+- Nothing can be deleted. Uploading the same file again makes another revision, unless the request
+  repeats an `idempotency-key` header, which gets 409.
+- A report is worked out from the stored file whenever it's shown, so the format has to keep
+  reading every file that it has ever taken.
