@@ -38,6 +38,17 @@ pub State is store.Tables
 
 pub const database = saved_state.Database<State>.new()
 
+// Each plan has the revisions from 1 to its latest, each with a file, and nothing else is stored.
+spec fn State.has_no_gaps(self) -> Bool {
+  (every id: Text { (@plans.row(id) else 1) >= 1 }) and every key: (Text, Int) {
+    is_in_range = 1 <= key.1 <= (@plans.row(key.0) else 0)
+    (@revisions.row(key) is not none) == is_in_range
+      and (@files.row(key) is not none) == is_in_range
+  }
+}
+
+pub proof fn new_store_has_no_gaps() { claim State {}.has_no_gaps() }
+
 // Returns the new revision's number. If there's no plan with this id, this starts one.
 pub fn State.add_revision(edit self, id: Str, take revision: Revision, file: Str) -> Int {
   number = (@plans.get(id) else 0) + 1
@@ -57,5 +68,26 @@ pub State is saved_state.Stored {
 
     is_kept = tx.keeps_rule("a revision is never changed or removed", nothing_is_lost)
     proved require is_kept
+
+    counts_up = plans.all_changes(before.plans, (id, was, latest) => {
+      number = (was else 0) + 1
+      latest == number and revisions.has((id, number))
+    })
+
+    is_numbered = tx.keeps_rule("a plan's number goes up by one, to a stored revision", counts_up)
+    proved require is_numbered
+
+    nothing_is_loose = files.all_changes(before.files, (key, _, _) => revisions.has(key))
+      and revisions.all_changes(before.revisions, (key, _, _) => {
+        files.has(key) and plans.get(key.0) == key.1
+      })
+
+    is_whole =
+      tx.keeps_rule("a revision is added with its file, as its plan's latest", nothing_is_loose)
+    proved require is_whole
+
+    if not tx.skips_proof {
+      proved require if before.has_no_gaps() { after.has_no_gaps() }
+    }
   }
 }

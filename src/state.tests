@@ -7,28 +7,64 @@ fn revision_named(name: Str) -> Revision {
   Revision { uploaded: Moment.epoch(), summary }
 }
 
-// Returns whether the rules allow `change`, in a store that has one revision of the plan "a".
-fn is_allowed(change: fn(edit State)) -> Bool {
+// Returns the rule that `change` breaks, in a store that has two revisions of the plan "a".
+fn rule_broken_by(change: fn(edit State)) -> Text {
   var before = State {}
-  _ = before.add_revision("a", revision_named("first"), "first")
+  for name in ["first", "second"] { _ = before.add_revision("a", revision_named(name), name) }
   var after = copy before, tx = saved_state.fake_tx("", Moment.epoch())
   change(edit after)
   saved_state.run_rules(before, after, edit tx)
-  tx.broken_rule is none
+  tx.broken_rule.map(name => "{name}") else "none"
 }
 
-test "a file can be added, but never changed or removed" {
-  expect is_allowed(state => state.files.put(("a", 2), "second"))
-  expect not is_allowed(state => state.files.put(("a", 1), "second"))
-  expect not is_allowed(state => state.files.remove(("a", 1)))
+const kept = "a revision is never changed or removed"
+const numbered = "a plan's number goes up by one, to a stored revision"
+const whole = "a revision is added with its file, as its plan's latest"
+
+// Stores a revision and its file, and leaves the plan's number as it is.
+fn State.put_rows(edit self, id: Str, number: Int) {
+  @revisions.put((id, number), revision_named("new"))
+  @files.put((id, number), "new")
 }
 
-test "a revision can be added, but never changed or removed, and nor is its plan" {
-  second = revision_named("second")
-  expect is_allowed(state => { _ = state.add_revision("a", second, "second") })
-  expect not is_allowed(state => state.revisions.put(("a", 1), second))
-  expect not is_allowed(state => state.revisions.remove(("a", 1)))
-  expect not is_allowed(state => state.plans.remove("a"))
+test "a revision can be added to a plan, or start one" {
+  id = each("a", "b")
+  expect rule_broken_by(state => { _ = state.add_revision(id, revision_named("new"), "new") })
+    == "none"
+}
+
+test "a file is never changed or removed" {
+  expect rule_broken_by(state => state.files.put(("a", 1), "new")) == kept
+  expect rule_broken_by(state => state.files.remove(("a", 1))) == kept
+}
+
+test "a revision is never changed or removed, and nor is its plan" {
+  expect rule_broken_by(state => state.revisions.put(("a", 1), revision_named("new"))) == kept
+  expect rule_broken_by(state => state.revisions.remove(("a", 1))) == kept
+  expect rule_broken_by(state => state.plans.remove("a")) == kept
+}
+
+test "a plan's number can't go down, or name a revision that isn't stored" {
+  (id, number) = each(("a", 1), ("a", 0), ("a", 3), ("b", 0), ("b", 1))
+  expect rule_broken_by(state => state.plans.put(id, number)) == numbered
+}
+
+test "a plan's numbers start at 1, and skip none" {
+  (id, number) = each(("a", 4), ("b", 0), ("b", 2))
+  expect rule_broken_by(state => {
+    state.put_rows(id, number)
+    state.plans.put(id, number)
+  }) == numbered
+}
+
+test "a file isn't stored without its revision, or a revision without its file or its plan" {
+  expect rule_broken_by(state => state.files.put(("a", 3), "new")) == whole
+  expect rule_broken_by(state => state.put_rows("a", 3)) == whole
+  expect rule_broken_by(state => state.put_rows("b", 1)) == whole
+  expect rule_broken_by(state => {
+    state.revisions.put(("a", 3), revision_named("new"))
+    state.plans.put("a", 3)
+  }) == whole
 }
 
 test "a summary counts each kind of violation" {
