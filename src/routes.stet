@@ -8,12 +8,10 @@ import server/sheets
 import server/verbs { Verbs }
 import ./layout
 import ./list_pages { Entry }
-import ./plan
-import ./report { Report }
+import ./plan_file { Checked }
 import ./report_page
 import ./report_sheet
-import ./state { Revision, Summary, database }
-import ./tree { Tree }
+import ./state { Upload, database }
 
 // This has room for the most parts with the longest names, and keeps a file small enough for one
 // row.
@@ -66,7 +64,7 @@ fn show_history(_: Anyone, request: Request, id: Str, paging: Paging) -> Respons
 fn show_report(_: Anyone, request: Request, id: Str, number: Int) -> Response {
   file = stored_file(request, id, number)
   request.compute(() => {
-    (name, checked) = check_stored(file)
+    Checked { name, report } = check_stored(file)
     layout.respond(
       200,
       "{name}, revision {number}",
@@ -76,7 +74,7 @@ fn show_report(_: Anyone, request: Request, id: Str, number: Int) -> Response {
         <a href="/plans/{id}/revisions/{number}/violations.csv">Download the violations</a>
         <a href="/plans/{id}/revisions/{number}/plan.json">Download the plan file</a>
         </nav>
-        {report_page.content(checked)}
+        {report_page.content(report)}
         """,
     )
   })
@@ -85,8 +83,8 @@ fn show_report(_: Anyone, request: Request, id: Str, number: Int) -> Response {
 fn download_violations(_: Anyone, request: Request, id: Str, number: Int) -> Response {
   file = stored_file(request, id, number)
   request.compute(() => {
-    (name, checked) = check_stored(file)
-    sheets.download("{name} revision {number} violations.csv", report_sheet.violations(checked))
+    Checked { name, report } = check_stored(file)
+    sheets.download("{name} revision {number} violations.csv", report_sheet.violations(report))
   })
 }
 
@@ -98,13 +96,8 @@ fn stored_file(request: Request, id: Str, number: Int) -> Text {
   error.found(database.read(request, state => state.files.get((id, number))))
 }
 
-// Returns the plan's name and its report.
-fn check_stored(file: Str) -> (Text, Report) {
-  parsed = plan.parse(file) catch _ { panic("a file is only stored if it can be read") }
-  (
-    parsed.name,
-    Report.of(Tree.of(parsed) catch _ { panic("a file is only stored if it's a tree") }),
-  )
+fn check_stored(file: Str) -> Checked {
+  plan_file.check(file) catch _ { panic("a file is only stored if it's a tree") }
 }
 
 fn add_plan(_: Anyone<Uploads>, request: Request, form: multipart.Form) -> Response {
@@ -117,9 +110,9 @@ fn add_revision(_: Anyone<Uploads>, request: Request, id: Str, form: multipart.F
 
 // With no `plan_id`, this starts a new plan.
 fn store_upload(request: Request, form: multipart.Form, plan_id: Str?) -> Response {
-  upload = form.file("plan") else fail error.bad_request("Choose a plan file to upload.")
-  file = upload.content.utf8() else fail error.new(422, "A plan file has to be UTF-8 text.")
-  summary = match request.compute(() => check_upload(file)) {
+  sent = form.file("plan") else fail error.bad_request("Choose a plan file to upload.")
+  file = sent.content.utf8() else fail error.new(422, "A plan file has to be UTF-8 text.")
+  upload = match request.compute(() => check_upload(file)) {
     :tree(found) => found
     :refused(reason) => return refusal(reason)
   }
@@ -127,17 +120,15 @@ fn store_upload(request: Request, form: multipart.Form, plan_id: Str?) -> Respon
   database.write(request, rules.no_caller(), (state, tx) => {
     if plan_id is some(known) and not state.plans.has(known) { fail error.not_found() }
     id: Text = plan_id else tx.new_id()
-    number = state.add_revision(id, Revision { uploaded: tx.now, summary }, file)
+    number = state.add_revision(id, upload, tx.now)
     http.redirect("/plans/{id}/revisions/{number}")
   })
 }
 
-type Upload = tree(Summary) | refused(Text)
+type Outcome = tree(Upload) | refused(Text)
 
-fn check_upload(file: Str) -> Upload {
-  parsed = plan.parse(file) catch e { return :refused(e.message) }
-  wired = Tree.of(parsed) catch e { return :refused(e.message()) }
-  :tree(Summary.of(parsed.name, Report.of(wired)))
+fn check_upload(file: Str) -> Outcome {
+  :tree(Upload.of(file) catch e { return :refused(e.message) })
 }
 
 fn refusal(reason: Str) -> Response {

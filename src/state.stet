@@ -2,6 +2,7 @@
 import server/saved_state { Tx }
 import server/store
 import ./plan { Bus }
+import ./plan_file
 import ./report { Report }
 
 // What the lists show of a revision, so that they needn't read its file.
@@ -13,7 +14,7 @@ pub data Summary {
   paths_too_deep: Int,
 }
 
-pub fn Summary.of(name: Str, report: Report) -> Summary {
+fn Summary.of(name: Str, report: Report) -> Summary {
   Summary {
     name,
     bus: report.tree.bus,
@@ -21,6 +22,35 @@ pub fn Summary.of(name: Str, report: Report) -> Summary {
     paths_over_budget: report.over_budget.size,
     paths_too_deep: report.too_deep.size,
   }
+}
+
+// The summary that says what the file's report says, or none if the file isn't a tree. Only claims
+// call this.
+fn summary_of(file: Str) -> Summary? {
+  claim (result is none) == plan_file.check(file) fails
+  claim if result is some(summary) {
+    plan_file.check(file) returns checked
+      and summary.name == checked.name
+      and summary.bus == checked.report.tree.bus
+      and summary.paths_over_budget == checked.report.over_budget.size
+      and summary.paths_too_deep == checked.report.too_deep.size
+      and summary.is_accepted == checked.report.is_accepted()
+  }
+
+  checked = plan_file.check(file) catch _ { return none }
+  Summary.of(checked.name, checked.report)
+}
+
+// A file that's fit to be stored. Checking one is slow, so it's done before the change begins.
+pub type Upload { file: Text, summary: Summary }
+  claim summary_of(@file) == @summary
+
+pub fn Upload.of(file: Str) -> Upload {
+  claim succeeds == plan_file.check(file) succeeds
+  claim if succeeds { result.file == file }
+
+  checked = plan_file.check(file)
+  Upload { file, summary: Summary.of(checked.name, checked.report) }
 }
 
 pub data Revision { uploaded: Moment, summary: Summary }
@@ -50,11 +80,14 @@ spec fn State.has_no_gaps(self) -> Bool {
 pub proof fn new_store_has_no_gaps() { claim State {}.has_no_gaps() }
 
 // Returns the new revision's number. If there's no plan with this id, this starts one.
-pub fn State.add_revision(edit self, id: Str, take revision: Revision, file: Str) -> Int {
+pub fn State.add_revision(edit self, id: Str, upload: Upload, now: Moment) -> Int {
+  claim @plans.row(id) == result and @files.row((id, result)) == upload.file
+  claim @revisions.row((id, result)) is some(added) and summary_of(upload.file) == added.summary
+
   number = (@plans.get(id) else 0) + 1
   @plans.put(id, number)
-  @revisions.insert((id, number), revision)
-  @files.insert((id, number), file)
+  @revisions.insert((id, number), Revision { uploaded: now, summary: upload.summary })
+  @files.insert((id, number), upload.file)
   number
 }
 
@@ -88,6 +121,13 @@ pub State is saved_state.Stored {
 
     if not tx.skips_proof {
       proved require if before.has_no_gaps() { after.has_no_gaps() }
+
+      // This one is only proved, since reading the file again would hold up every other writer.
+      proved require every key: (Text, Int) {
+        if before.revisions.row(key) is none and revisions.row(key) is some(added) {
+          files.row(key) is some(file) and summary_of(file) == added.summary
+        }
+      }
     }
   }
 }

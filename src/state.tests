@@ -1,16 +1,22 @@
 // These break the rules on purpose, so that it's noticed if one is weakened.
-import ./samples { device, hub, plan_of }
+import ./samples { device, example, hub, plan_of }
 import ./tree { Tree }
 
+fn upload_named(name: Str) -> Upload {
+  Upload.of(example.replace("Test bench", name)) catch _ { panic("the example is a tree") }
+}
+
 fn revision_named(name: Str) -> Revision {
-  summary = Summary.of(name, Report.of(Tree.of(plan_of([device("x", "root")]))))
-  Revision { uploaded: Moment.epoch(), summary }
+  Revision { uploaded: Moment.epoch(), summary: upload_named(name).summary }
 }
 
 // Returns the rule that `change` breaks, in a store that has two revisions of the plan "a".
 fn rule_broken_by(change: fn(edit State)) -> Text {
   var before = State {}
-  for name in ["first", "second"] { _ = before.add_revision("a", revision_named(name), name) }
+  for name in ["first", "second"] {
+    _ = before.add_revision("a", upload_named(name), Moment.epoch())
+  }
+
   var after = copy before, tx = saved_state.fake_tx("", Moment.epoch())
   change(edit after)
   saved_state.run_rules(before, after, edit tx)
@@ -29,8 +35,9 @@ fn State.put_rows(edit self, id: Str, number: Int) {
 
 test "a revision can be added to a plan, or start one" {
   id = each("a", "b")
-  expect rule_broken_by(state => { _ = state.add_revision(id, revision_named("new"), "new") })
-    == "none"
+  expect rule_broken_by(state => {
+    _ = state.add_revision(id, upload_named("new"), Moment.epoch())
+  }) == "none"
 }
 
 test "a file is never changed or removed" {
@@ -72,4 +79,19 @@ test "a summary counts each kind of violation" {
   bus = Bus { budget_ps: 100, tier_limit: 0, cable_ps_per_m: 1_000 }
   expect Summary.of("p", Report.of(Tree.of(plan_of(parts, bus))))
     == Summary { name: "p", bus, is_accepted: false, paths_over_budget: 1, paths_too_deep: 2 }
+}
+
+test "an upload has its own file's summary, and a file that isn't a tree makes none" {
+  bus = Bus { budget_ps: 73_000, tier_limit: 2, cable_ps_per_m: 5_200 }
+  file = example.replace("70000", "73000")
+  summary = Summary {
+    name: "Test bench",
+    bus,
+    is_accepted: false,
+    paths_over_budget: 1,
+    paths_too_deep: 2,
+  }
+
+  expect Upload.of(file) == Upload { file, summary }
+  expect Upload.of(each("", example.replace(`"port": 3`, `"port": 2`))) fails _
 }

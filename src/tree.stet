@@ -113,13 +113,15 @@ spec fn has_its_model(node: Node, models: [HubModel]) -> Bool {
   node.model is some(model) and model.name == name and models.has(model)
 }
 
+// The tree is the plan, with no part left out, added or altered.
+pub spec fn is_tree_of(tree: Tree, plan: Plan) -> Bool {
+  tree.bus == plan.bus
+    and is_permutation(tree.nodes.map(node => node.part), plan.parts)
+    and every node in tree.nodes { has_its_model(node, plan.hub_models) }
+}
+
 pub fn Tree.of(plan: Plan) -> Tree {
-  // The tree is the plan, with no part left out, added or altered.
-  claim if succeeds {
-    result.bus == plan.bus
-      and is_permutation(result.nodes.map(node => node.part), plan.parts)
-      and every node in result.nodes { has_its_model(node, plan.hub_models) }
-  }
+  claim if succeeds { is_tree_of(result, plan) }
 
   models = by_name(plan.hub_models)
   var tree = Tree { bus: plan.bus }
