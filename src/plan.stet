@@ -48,6 +48,12 @@ pub data Unreadable { message: Text }
 
 // An unknown field is refused, since a misspelled "hub_model" would turn a hub into a device.
 pub fn parse(file: Str) -> Plan {
+  // The plan is what the JSON says, and no JSON that stands for a plan is refused.
+  claim if succeeds { json.means_strictly(json.unmarked(file), result) }
+  claim every meant: Plan {
+    if json.means_strictly(json.unmarked(file), meant) { succeeds }
+  }
+
   json.decode_strict<Plan>(file) catch e {
     line = e.offset.map(at => "Line {scan.position(file, at).line}: ") else ""
     fail Unreadable { message: "{line}{e}" }
