@@ -71,6 +71,15 @@ spec fn blames_slowest(tree: Tree, path: Path) -> Bool {
   }
 }
 
+// Everything between the root port and the blamed element is faster, including a hub's own cable.
+spec fn blames_nearest(tree: Tree, path: Path) -> Bool {
+  blamed = path.slowest
+  (blamed.kind is :cable or cable_fs(tree, blamed.at) < blamed.delay_fs)
+    and every at in route_to(tree.nodes, blamed.at) {
+      at == blamed.at or max(cable_fs(tree, at), hub_fs(tree, at)) < blamed.delay_fs
+    }
+}
+
 spec fn blames_first_too_deep(tree: Tree, path: Path) -> Bool {
   at = path.first_too_deep else return path.tiers <= tree.bus.tier_limit
   path.tiers > tree.bus.tier_limit
@@ -84,6 +93,7 @@ spec fn describes(tree: Tree, paths: [Path]) -> Bool {
     path.end == at
       and is_measured(tree, path)
       and blames_slowest(tree, path)
+      and blames_nearest(tree, path)
       and blames_first_too_deep(tree, path)
   }
 }

@@ -38,6 +38,11 @@ test "of equally slow elements, the one nearest the root is blamed" {
   expect report.paths[1].slowest == Element { kind: :hub, at: 0, delay_fs: 10_000 }
 }
 
+test "a cable is blamed before a hub or a later cable that's just as slow" {
+  report = report_of(plan_of([hub("a", "root", cable_mm: 10), device("x", "a", cable_mm: 10)]))
+  expect report.paths[1].slowest == Element { kind: :cable, at: 0, delay_fs: 10_000 }
+}
+
 test "the slowest path that the format allows is summed exactly" {
   parts = List.filled_by(max_parts, i => {
     hub("h{i}", if i == 0 { "root" } else { "h{i - 1}" }, cable_mm: 1_000_000_000)
