@@ -122,6 +122,8 @@ pub spec fn is_tree_of(tree: Tree, plan: Plan) -> Bool {
 
 pub fn Tree.of(plan: Plan) -> Tree {
   claim if succeeds { is_tree_of(result, plan) }
+  claim never panics
+  claim terminates
 
   models = by_name(plan.hub_models)
   var tree = Tree { bus: plan.bus }
