@@ -1,4 +1,6 @@
 // Joins a plan's parts into a tree, or says why they don't make one.
+part tree_proofs
+
 import ./plan { Bus, HubModel, Name, Part, Plan, max_parts, root_name }
 
 pub data Node {
@@ -113,6 +115,40 @@ spec fn has_its_model(node: Node, models: [HubModel]) -> Bool {
   node.model is some(model) and model.name == name and models.has(model)
 }
 
+// The plans that have to be taken. This goes by the plan alone, in whatever order it's written.
+pub spec fn is_well_wired(plan: Plan) -> Bool {
+  plan.hub_models.all_distinct(model => model.name)
+    and plan.parts.all_distinct(part => part.name)
+    and plan.parts.all_distinct(part => (part.parent, part.port))
+    and every part in plan.parts {
+      part.name != root_name
+        and is_listed(part, plan.hub_models)
+        and has_a_port(part, plan)
+        and is_reached(plan.parts, part, plan.parts.size)
+    }
+}
+
+spec fn is_listed(part: Part, models: [HubModel]) -> Bool {
+  part.hub_model is none or any model in models { part.hub_model == model.name }
+}
+
+spec fn has_a_port(part: Part, plan: Plan) -> Bool {
+  if part.parent == root_name { return part.port == 1 }
+  any hub in plan.parts {
+    hub.name == part.parent
+      and any model in plan.hub_models { hub.hub_model == model.name and part.port <= model.ports }
+  }
+}
+
+// Whether going from parent to parent leads to the root port, past at most `hubs` others.
+spec fn is_reached(parts: [Part], part: Part, hubs: Int) -> Bool {
+  decreases max(hubs, 0)
+
+  part.parent == root_name
+    or (hubs > 0
+      and any hub in parts { hub.name == part.parent and is_reached(parts, hub, hubs - 1) })
+}
+
 // The tree is the plan, with no part left out, added or altered.
 pub spec fn is_tree_of(tree: Tree, plan: Plan) -> Bool {
   tree.bus == plan.bus
@@ -122,6 +158,7 @@ pub spec fn is_tree_of(tree: Tree, plan: Plan) -> Bool {
 
 pub fn Tree.of(plan: Plan) -> Tree {
   claim if succeeds { is_tree_of(result, plan) }
+  claim succeeds == is_well_wired(plan)
   claim never panics
   claim terminates
 
@@ -132,19 +169,30 @@ pub fn Tree.of(plan: Plan) -> Tree {
     invariant tree.bus == plan.bus and tree.nodes.map(node => node.part) == parts[..at]
     invariant every node in tree.nodes { has_its_model(node, plan.hub_models) }
 
+    proof if is_well_wired(plan) { next_part_fits(plan, parts, tree.nodes, at) }
     tree.plug_in(part, model_of(part, models))
   }
 
+  proof tree_is_well_wired(tree, plan)
   tree
 }
 
 fn by_name(models: [HubModel]) -> Map<Text, HubModel> {
+  claim succeeds == models.all_distinct(model => model.name)
+  claim if succeeds {
+    every model in models { result.get(model.name) == model }
+  }
+
   claim if succeeds {
     every name, model in result { model.name == name and models.has(model) }
   }
 
   var named = Map<Text, HubModel>()
-  for model in models {
+  for at, model in models {
+    invariant every name, _ in named {
+      any earlier in 0..at { models[earlier].name == name }
+    }
+
     if named.has(model.name) { fail Miswired.repeated_model(model.name) }
     named[model.name] = model
   }
@@ -161,6 +209,7 @@ fn model_of(part: Part, models: Map<Text, HubModel>) -> HubModel? {
 fn Tree.plug_in(edit self, part: Part, model: HubModel?) {
   require @nodes.size < max_parts
   claim @bus == old @bus
+  claim if fits(part, old @nodes) { succeeds }
   claim if succeeds {
     @nodes.last() is some(added)
       and @nodes == old @nodes + [added]
@@ -194,15 +243,62 @@ fn Tree.upstream_of(self, part: Part) -> Size? {
 // Sorts the parts so that each comes after its parent. Those that the root doesn't reach come last.
 fn depth_first(parts: [Part]) -> List<Part> {
   claim is_permutation(result, parts)
+  claim if every part in parts { is_reached(parts, part, parts.size) } {
+    every at in 0..result.size { follows_its_parent(result, at) }
+  }
 
   ranks = visiting_order(parts)
-  parts.sorted_by(part => ranks.get(part) else parts.size)
+  prove every part in parts {
+    if is_reached(parts, part, parts.size) { ranks.has(part) }
+  } by {
+    reached_is_visited(parts, ranks, part, parts.size)
+  }
+
+  sorted = parts.sorted_by(part => ranks.get(part) else parts.size)
+  proof permutation_has_same_items(sorted, parts)
+  proof if every part in parts { ranks.has(part) } {
+    prove every at in 0..sorted.size { follows_its_parent(sorted, at) } by {
+      ranked_follows_its_parent(parts, ranks, sorted, at)
+    }
+  }
+
+  sorted
+}
+
+// Each group has its highest port first.
+fn by_parent(parts: [Part]) -> Map<Name, List<Part>> {
+  claim every name, group in result {
+    every child in group { parts.has(child) and child.parent == name }
+  }
+
+  claim every part in parts { result.get(part.parent) is some(group) and group.has(part) }
+
+  sorted = parts.sorted_by(part => -part.port)
+  proof permutation_has_same_items(sorted, parts)
+  sorted.group_by(part => part.parent)
 }
 
 fn visiting_order(parts: [Part]) -> Map<Part, Int> {
-  var children = parts.sorted_by(part => -part.port).group_by(part => part.parent)
+  claim ranks_parents_first(result, parts)
+  claim every part in parts {
+    if is_due(result, part.parent) { result.has(part) }
+  }
+
+  var children = by_parent(parts)
   var ranks = Map<Part, Int>(), pending = children.swap_remove(Name(root_name)) else []
   while pending.pop() is some(part) {
+    invariant ranks_parents_first(ranks, parts)
+    invariant every next in pending { parts.has(next) and is_due(ranks, next.parent) }
+    invariant every name, group in children {
+      not is_due(ranks, name) and every child in group { parts.has(child) and child.parent == name }
+    }
+
+    invariant every each in parts {
+      ranks.has(each)
+        or pending.has(each)
+        or (children.get(each.parent) is some(group) and group.has(each))
+    }
+
     // Removing the children ends the walk even if a repeated name makes a loop.
     if children.swap_remove(part.name) is some(below) { pending.append(below) }
     if not ranks.has(part) { ranks[part] = ranks.size }

@@ -40,6 +40,26 @@ test "a hub's model has to be listed exactly once" {
   expect Tree.of(Plan { ..good, hub_models: twice }) fails :repeated_model("H")
 }
 
+fn complaint(wanted: Plan) -> Text {
+  _ = Tree.of(wanted) catch e { return e.message() }
+  "none"
+}
+
+test "a refusal names the parts that are at fault" {
+  top = hub("a", "root")
+  good = plan_of([top])
+  expect complaint(Plan { ..good, hub_models: good.hub_models + good.hub_models })
+    == "There are two hub models called “H”."
+  expect complaint(Plan { ..good, hub_models: [] }) == "The model of “a” isn't in hub_models."
+  expect complaint(plan_of([top, device("root", "a")])).starts_with("No part can be called “root”")
+  expect complaint(plan_of([top, device("a", "a")])).starts_with("“a” is listed twice")
+  expect complaint(plan_of([top, device("x", "b")])).contains("to “x”. Its parent “b” is missing")
+  expect complaint(plan_of([device("x", "root"), device("y", "x")]))
+    .starts_with("“y” is plugged into “x”, which has no hub_model")
+  expect complaint(plan_of([top, device("x", "a", 3)]))
+    .starts_with("“x” is plugged into port 3 of “a”")
+}
+
 // Counts the ways from the root port to `name`, through at most `hops` cables.
 fn count_paths(parts: [Part], name: Str, hops: Int) -> Int {
   if name == "root" { return 1 }
