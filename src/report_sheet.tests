@@ -1,4 +1,6 @@
+import ./model { Drawn, Line, PartCount }
 import ./plan
+import ./plan_file
 import ./samples { example }
 
 fn rows_for(file: Str) -> List<Text> {
@@ -23,4 +25,26 @@ test "an accepted plan's sheet has only the headings" {
 test "a name stays in its cell, and can't run as a formula" {
   rows = rows_for(example.replace("camera", `=SUM(1,\"2\")`))
   expect rows[1].starts_with(`over_budget|'=SUM(1,"2")|root → desk → =SUM(1,"2")|72006|`)
+}
+
+fn model_row(drawn: Drawn, violation: Str, line: Line, blame: Str, its_delay: Str) -> List<Text> {
+  numbers = [line.delay_ps, drawn.budget_ps, line.tiers, drawn.tier_limit].map(n => "{n}")
+  start: List<Text> = [violation, line.piece.name, line.route]
+  end: List<Text> = [blame, its_delay]
+  start + numbers + end
+}
+
+test "every cell of a drawn plan's sheet agrees with the model" (seed: Int, size: PartCount) {
+  drawn = model.draw(seed, size)
+  slow = drawn.over_budget().map(line => {
+    its_delay = "{line.slowest.delay_fs / 1_000}{line.slowest.fraction()}"
+    model_row(drawn, "over_budget", line, line.slowest.label, its_delay)
+  })
+
+  deep = drawn.too_deep().map(line => model_row(drawn, "too_deep", line, line.first_too_deep, ""))
+
+  var sheet = violations(plan_file.check(drawn.file()).report)
+  rows = csv.rows(sheet.take_text(), ',')[1..]
+  expect rows.map(cells => cells.map(cell => Text(csv.unescape_formula(cell)))) == slow + deep
+  expect not rows.any(cells => cells.any(cell => cell.starts_with("=")))
 }
