@@ -1,17 +1,9 @@
+import ./model { Line, PartCount }
 import ./plan
 import ./samples { example }
+import ./scraping { attribute, raw_rows, rows_of }
 
 fn page_for(file: Str) -> Text { content(Report.of(Tree.of(plan.parse(file)))).into_text() }
-
-// Returns the rows of a table, after its headings, with a | between the cells and no tags.
-fn rows_of(page: Str, table_id: Str) -> List<Text> {
-  after_start = page.cut_text("<table id=\"{table_id}\">").1 else return []
-  rows = after_start.cut_text("</table>").0.replace("<td", "|<td").split_text("<tr").list()
-  rows[2..].map(row => {
-    text = row.split('<').map(piece => piece.cut('>').1 else "").join("")
-    text.split('|').map(cell => cell.trim())[1..].join("|")
-  })
-}
 
 test "the page lists each violation, and what's to blame" {
   page = page_for(example)
@@ -52,4 +44,72 @@ test "a plan is accepted only if it's within both limits" {
 test "a name can't add markup to the page" {
   page = page_for(example.replace(each("desk", "shelf", "logger", "H4"), "<img src=x>"))
   expect page.contains("&lt;img") and not page.contains("<img")
+}
+
+test "a drawn plan's verdict and violations agree with the model" (seed: Int, size: PartCount) {
+  drawn = model.draw(seed, size)
+  page = page_for(drawn.file())
+  slow = drawn.over_budget()
+  deep = drawn.too_deep()
+  expect page.replace("\n", " ").contains(
+    ">{drawn.verdict()}</b> The budget is {drawn.budget_ps.with_commas()} ps, the tier limit is {drawn.tier_limit}, "
+      + "and a meter of cable takes {drawn.ps_per_m.with_commas()} ps."
+  )
+  expect page.contains("over the budget: {slow.size}<") and page.contains("too deep: {deep.size}<")
+  expect page.contains("Every path is within the budget") == slow.is_empty()
+  expect page.contains("Every path is within the tier limit") == deep.is_empty()
+
+  expect rows_of(page, "over-budget") == slow.map(line => {
+    excess = line.delay_ps - drawn.budget_ps
+    its_delay = "{(line.slowest.delay_fs / 1_000).with_commas()}{line.slowest.fraction()}"
+    "{line.route}|{line.delay_ps.with_commas()} ps|{excess.with_commas()} ps|{line.slowest.label}|{its_delay} ps"
+  })
+
+  expect rows_of(page, "too-deep") == deep.map(line => {
+    "{line.route}|{line.tiers}|{line.tiers - drawn.tier_limit}|{line.first_too_deep}"
+  })
+}
+
+fn model_part_row(line: Line) -> Text {
+  piece = line.piece
+  indent = "· ".repeat(min(line.tiers - if piece.hub is none { 0 } else { 1 }, 12))
+  kind = piece.hub.map(hub => "{hub.name} hub, {hub.delay_ps.with_commas()} ps") else "device"
+  marks = match (line.is_over_budget, line.is_too_deep) {
+    (true, true) => "over budget too deep"
+    (true, false) => "over budget"
+    (false, true) => "too deep"
+    (false, false) => ""
+  }
+
+  "{indent}{piece.name}|{kind}|{piece.parent}, port {piece.port}|{piece.cable_mm.with_commas()} mm|"
+    + "{line.delay_ps.with_commas()} ps|{line.tiers}|{marks}"
+}
+
+test "a drawn plan's parts agree with the model, and each blame links to its part" (
+  seed: Int,
+  size: PartCount,
+) {
+  drawn = model.draw(seed, size)
+  page = page_for(drawn.file())
+  lines = drawn.lines()
+  expect rows_of(page, "parts") == lines.map(model_part_row)
+
+  anchors = raw_rows(page, `<table id="parts">`).map(row => "#{attribute(row, "id")}")
+  linked = raw_rows(page, `<table id="over-budget">`).map(row => {
+    lines[anchors.find(attribute(row, "href")) else panic("the link leads nowhere")].piece.name
+  })
+
+  expect linked == drawn.over_budget().map(line => line.slowest.part)
+}
+
+test "the headings are in the order of the cells" {
+  headings = page_for(example).split_text("<tr><th>").list()[1..].map(rest => {
+    scraping.cells("<tr><td>{rest.cut_text("<tr").0.replace("<th", "<td")}")
+  })
+
+  expect headings == [
+    "Path|Delay|Over by|Largest contributor|Its delay",
+    "Path|Tiers|Over by|First hub past the limit",
+    "Part|Kind|Plugged into|Cable|Delay from the root|Tiers|Its path",
+  ]
 }
