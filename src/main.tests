@@ -1,8 +1,11 @@
 // These tests run the real server on a simulated network, disk and clock.
+import csv
 import multipart
 import tasks
-import server/scenarios { Reply, TestClient, anonymous, kill, start, stored_rows }
+import server/scenarios { Reply, TestClient, anonymous, kill, power_loss, start, stored_rows }
+import ./model { Drawn, PartCount }
 import ./samples { example }
+import ./scraping { attribute, raw_rows, rows_of }
 
 with scenarios
 
@@ -180,5 +183,89 @@ test "another site's form can't upload a plan" {
 test "an upload of over a megabyte is refused" {
   with_server(() => {
     expect upload("/plans", example.pad_end(1_000_000)).status() == 413
+  })
+}
+
+// A plan as the model keeps it, with its revisions from first to last.
+data Kept { address: Text, revisions: List<Drawn> }
+
+type Action = new_plan | revise(u8) | send_a_bad_file(u8) | cut_the_power
+type Actions = List<Action> where it.size <= 6
+
+// Returns each row of a list of plans or revisions, after the address that it links to.
+fn listed(page: Reply) -> List<Text> {
+  raw_rows(page.body, "<table>").map(row => "{attribute(row, "href")} {scraping.cells(row)}")
+}
+
+fn Kept.row(self, number: Int) -> Text {
+  drawn = @revisions[number - 1]
+  "{@address}/revisions/{number} {drawn.name}, revision {number}|2027-03-01 09:00|{drawn.verdict()}|"
+    + "{drawn.budget_ps.with_commas()} ps|{drawn.over_budget().size}|{drawn.tier_limit}|{drawn.too_deep().size}"
+}
+
+fn expect_served(kept: Kept, number: Int) {
+  drawn = kept.revisions[number - 1]
+  address = "{kept.address}/revisions/{number}"
+  slow = drawn.over_budget().map(line => line.route)
+  deep = drawn.too_deep().map(line => line.route)
+  page = anonymous().get(address)
+  expect page.contains("<h1>{drawn.name}, revision {number}</h1>")
+    and page.contains(drawn.verdict())
+  expect rows_of(page.body, "over-budget").map(row => Text(row.cut('|').0)) == slow
+  expect rows_of(page.body, "too-deep").map(row => Text(row.cut('|').0)) == deep
+  sheet = csv.rows(anonymous().get("{address}/violations.csv").body, ',')
+  expect sheet[1..].map(cells => Text(csv.unescape_formula(cells[2]))) == slow + deep
+  expect anonymous().get("{address}/plan.json").body == drawn.file()
+}
+
+test "every list, report and download shows its own revision" (actions: Actions, seed: Int) {
+  set_time_limit(120s)
+  with_server(() => {
+    var plans = List<Kept>()
+    for step, action in [Action.new_plan, :new_plan, :revise(0)] + actions {
+      drawn = model.draw(seed +% step, 8)
+      match action {
+        :new_plan => {
+          address = upload("/plans", drawn.file()).header("location").trim_suffix("/revisions/1")
+          plans.push(Kept { address, revisions: [drawn] })
+        }
+        :revise(which) => {
+          edit kept = plans[Int(which) % plans.size]
+          kept.revisions.push(drawn)
+          expect upload("{kept.address}/revisions", drawn.file()).header("location")
+            == "{kept.address}/revisions/{kept.revisions.size}"
+        }
+        :send_a_bad_file(which) => {
+          address = "{plans[Int(which) % plans.size].address}/revisions"
+          expect upload(address, drawn.file().replace(`"root"`, `"nowhere"`)).status() == 422
+        }
+        :cut_the_power => {
+          power_loss()
+          start([])
+        }
+      }
+    }
+
+    expect listed(anonymous().get("/"))
+      == plans.reversed().map(kept => kept.row(kept.revisions.size))
+    for kept in plans {
+      count = kept.revisions.size
+      expect listed(anonymous().get(kept.address))
+        == List.filled_by(count, i => kept.row(count - i))
+      for number in 1..=count { expect_served(kept, number) }
+      expect anonymous().get("{kept.address}/revisions/{count + 1}").status() == 404
+    }
+  })
+}
+
+test "a long home page goes on to a second, with each plan on just one" {
+  with_server(() => {
+    oldest_first = List.filled_by(52, _ => "{start_plan()}/revisions/1")
+    first = anonymous().get("/")
+    _ = start_plan()  // A plan that arrives meanwhile doesn't shift the second page.
+    second = anonymous().get("/{older_link(first) else panic("there's a link")}")
+    expect listed(first).size == 50 and older_link(second) is none
+    expect (listed(first) + listed(second)).map(row => Text(row.cut(' ').0))
+      == oldest_first.reversed()
   })
 }
