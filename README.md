@@ -51,7 +51,8 @@ why, and isn't stored.
 
 An upload may have 1 MB and 2,000 parts, and a name 64 bytes. A cable may be 1,000 km long and take
 1 µs a meter, and a hub may take 1 s. One address may make 1,000 uploads an hour. Plans are held in
-memory as well as on disk, so uploads get 507 once either is full.
+memory as well as on disk, so uploads get 507 once either is full. At the edge of the memory limit,
+`STET_MEMORY`, an upload or the report of a large file may get 503 instead.
 
 ## What's proved, and what's tested
 

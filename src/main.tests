@@ -2,7 +2,9 @@
 import csv
 import multipart
 import tasks
-import server/scenarios { Reply, TestClient, anonymous, kill, power_loss, start, stored_rows }
+import server/scenarios {
+  Reply, TestClient, anonymous, kill, power_loss, set_disk_fault, start, stored_rows, wait,
+}
 import ./model { Drawn, PartCount }
 import ./samples { example }
 import ./scraping { attribute, raw_rows, rows_of }
@@ -267,5 +269,46 @@ test "a long home page goes on to a second, with each plan on just one" {
     expect listed(first).size == 50 and older_link(second) is none
     expect (listed(first) + listed(second)).map(row => Text(row.cut(' ').0))
       == oldest_first.reversed()
+  })
+}
+
+test "an address may upload 1,000 files an hour, counting revisions and refused files" {
+  set_time_limit(120s)
+  with_server(() => {
+    address = start_plan()
+    for _ in 0..998 { expect upload("/plans", "no plan").status() == 422 }
+    expect upload("{address}/revisions", example).status() == 303
+
+    wait(59m, jumps: 2)
+    for path in ["/plans", "{address}/revisions"] {
+      reply = upload(path, example)
+      expect reply.status() == 429 and reply.contains("<h1>Error 429</h1>")
+    }
+
+    expect stored_rows("files").size == 2
+    expect anonymous().get("{address}/revisions/2").status() == 200
+
+    wait(2m, jumps: 2)
+    expect upload("{address}/revisions", example).header("location") == "{address}/revisions/3"
+  })
+}
+
+test "a full disk refuses an upload with 507, and loses nothing" {
+  with_server(() => {
+    address = start_plan()
+    set_disk_fault(:full)
+    reply = upload(each("/plans", "{address}/revisions"), example.replace("9001", "1"))
+    expect reply.status() == 507 and reply.contains("<h1>Error 507</h1>")
+    expect anonymous().get("{address}/revisions/1").status() == 200
+
+    set_disk_fault(:ok)
+    if each(false, true) {
+      power_loss()
+      start([])
+    }
+
+    expect listed(anonymous().get("/")).size == 1 and listed(anonymous().get(address)).size == 1
+    expect upload("{address}/revisions", example).header("location") == "{address}/revisions/2"
+    expect anonymous().get("{address}/revisions/2/plan.json").body == example
   })
 }

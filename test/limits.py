@@ -1,0 +1,89 @@
+#!/usr/bin/env python3
+"""Takes the built server to the limits that a simulated one lacks: memory, and a second address."""
+import contextlib
+import http.client
+import json
+import os
+import subprocess
+
+PORT = int(os.environ["PORT"])
+PLAN = json.dumps({
+    "name": "p",
+    "bus": {"budget_ps": 0, "tier_limit": 0, "cable_ps_per_m": 1},
+    "parts": [{"name": "x", "parent": "root", "cable_mm": 1}],
+})
+
+
+def connect(**options):
+    return contextlib.closing(http.client.HTTPConnection("127.0.0.1", PORT, timeout=50, **options))
+
+
+@contextlib.contextmanager
+def running(**settings):
+    """Starts the server, and gives one connection to it, so that calls don't use up the ports."""
+    env = {**os.environ, **settings}
+    server = subprocess.Popen([os.environ["PROGRAM"]], env=env, stdout=subprocess.PIPE)
+    try:
+        assert server.stdout.readline().startswith(b"ready")
+        with connect() as client:
+            yield client
+    finally:
+        server.terminate()
+        server.wait(timeout=20)
+
+
+def call(client, method, path, body=None, headers={}):
+    """Returns the status, the address of any redirect, and the text."""
+    client.request(method, path, body, headers)
+    reply = client.getresponse()
+    return reply.status, reply.getheader("location"), reply.read().decode()
+
+
+def upload(client, file):
+    head = '--edge\r\nContent-Disposition: form-data; name="plan"; filename="plan.json"\r\n\r\n'
+    headers = {"Content-Type": "multipart/form-data; boundary=edge"}
+    return call(client, "POST", "/plans", f"{head}{file}\r\n--edge--\r\n".encode(), headers)
+
+
+def large_file(number):
+    return PLAN.replace('"p"', f'"p{number}"').ljust(990_000)
+
+
+def check_full_memory():
+    reports = []
+    with running(DATA="full", STET_MEMORY="128M") as client:
+        for number in range(200):
+            status, report, page = upload(client, large_file(number))
+            if status != 303:
+                break
+            reports.append(report)
+        print(f"{status} after {len(reports)} files")
+        assert len(reports) >= 50
+
+        # Here the upload itself is what crosses the limit, and two checks race to refuse it. The
+        # store says that it's full, or the runtime stops the request before it gets that far.
+        assert status == 507 or (status == 503 and "low on memory" in page), page
+
+    # With less memory, the stored files alone are over the limit, and only the store can refuse.
+    with running(DATA="full", STET_MEMORY="108M") as client:
+        assert upload(client, PLAN)[0] == 507
+        assert call(client, "GET", "/")[0] == 200
+
+    # The server starts again with the memory that it filled, and has just the files that it took.
+    with running(DATA="full", STET_MEMORY="128M") as client:
+        for number, report in enumerate(reports):
+            assert call(client, "GET", f"{report}/plan.json")[2] == large_file(number), report
+            assert call(client, "GET", report)[0] == 200, report
+        newest = call(client, "GET", "/")[2].split("<tr><td>")[1]
+        assert f">p{len(reports) - 1}, revision 1<" in newest, newest
+
+
+def check_limit_is_per_address():
+    with running(DATA="busy") as client:
+        assert [upload(client, "no plan")[0] for _ in range(1001)] == [422] * 1000 + [429]
+        with connect(source_address=("127.0.0.2", 0)) as other:
+            assert upload(other, PLAN)[0] == 303
+
+
+check_full_memory()
+check_limit_is_per_address()
