@@ -1,7 +1,7 @@
 // How a report's paths and elements are named for people.
 import ./plan { root_name }
 import ./report { Element, Path }
-import ./tree { Tree }
+import ./tree { Tree, route_to }
 
 // A longer route loses its middle. Otherwise a report could grow with the square of its plan's
 // size.
@@ -9,14 +9,29 @@ const max_route_parts = 16
 
 pub fn name_at(tree: Tree, at: Size) -> Str { tree.nodes[at].part.name }
 
-pub fn route(tree: Tree, path: Path) -> Text {
-  var names = List<Str>(), next: Size? = path.end
+// The positions of the parts from the root port to `end`.
+fn stops_to(tree: Tree, end: Size) -> List<Int> {
+  require end < tree.nodes.size
+
+  // The route that's shown is the one that was measured.
+  claim result == route_to(tree.nodes, end)
+  claim terminates
+
+  var stops = List<Int>(), next: Size? = end
   while next is some(at) {
-    names.push(name_at(tree, at))
+    invariant route_to(tree.nodes, next else -1) + stops.reversed() == route_to(tree.nodes, end)
+    invariant (next else 0) < tree.nodes.size
+    decreases (next else -1) + 1
+
+    stops.push(at)
     next = tree.nodes[at].upstream
   }
 
-  names.reverse()
+  stops.reversed()
+}
+
+pub fn route(tree: Tree, path: Path) -> Text {
+  names = stops_to(tree, path.end).map(at => name_at(tree, at))
   if names.size <= max_route_parts { return "{root_name} → {names.join(" → ")}" }
 
   kept = max_route_parts / 2
