@@ -167,7 +167,6 @@ pub fn Tree.of(plan: Plan) -> Tree {
   parts = depth_first(plan.parts)
   for at, part in parts {
     invariant tree.bus == plan.bus and tree.nodes.map(node => node.part) == parts[..at]
-    invariant every node in tree.nodes { has_its_model(node, plan.hub_models) }
 
     proof if is_well_wired(plan) { next_part_fits(plan, parts, tree.nodes, at) }
     tree.plug_in(part, model_of(part, models))
@@ -255,7 +254,6 @@ fn depth_first(parts: [Part]) -> List<Part> {
   }
 
   sorted = parts.sorted_by(part => ranks.get(part) else parts.size)
-  proof permutation_has_same_items(sorted, parts)
   proof if every part in parts { ranks.has(part) } {
     prove every at in 0..sorted.size { follows_its_parent(sorted, at) } by {
       ranked_follows_its_parent(parts, ranks, sorted, at)

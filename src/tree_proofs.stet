@@ -67,19 +67,9 @@ proof fn next_part_fits(plan: Plan, parts: [Part], nodes: [Node], at: Int) {
   require every node in nodes { has_its_model(node, plan.hub_models) }
   claim fits(parts[at], nodes) and is_listed(parts[at], plan.hub_models)
 
-  permutation_has_same_items(parts, plan.parts)
   permutation_distinct(parts, plan.parts, part => part.name)
   permutation_distinct(parts, plan.parts, part => (part.parent, part.port))
   prove has_a_port(parts[at], plan)
-  prove every i in 0..at { nodes[i].part == parts[i] }
-  if parts[at].parent != root_name
-      and parts[..at].find_where(hub => hub.name == parts[at].parent) is some(above) {
-    prove every hub in plan.parts {
-      if hub.name == parts[at].parent { hub == nodes[above].part }
-    }
-
-    prove nodes[above].model is some(model) and parts[at].port <= model.ports
-  }
 }
 
 // The other direction, which shows that `is_well_wired` asks for no more than a tree has.

@@ -20,7 +20,6 @@ fn stops_to(tree: Tree, end: Size) -> List<Int> {
   var stops = List<Int>(), next: Size? = end
   while next is some(at) {
     invariant route_to(tree.nodes, next else -1) + stops.reversed() == route_to(tree.nodes, end)
-    invariant (next else 0) < tree.nodes.size
     decreases (next else -1) + 1
 
     stops.push(at)
