@@ -83,6 +83,16 @@ test "the report links to its violations, and to the file as it was uploaded" {
   })
 }
 
+test "a file from Windows is stored byte for byte, and has the same report" {
+  with_server(() => {
+    file = "\u{feff}{example.replace("\n", "\r\n")}"
+    address = upload("/plans", file).header("location")
+    expect anonymous().get("{address}/plan.json").bytes() == file.bytes
+    expect anonymous().get("{address}/violations.csv").body
+      == anonymous().get("{start_plan()}/revisions/1/violations.csv").body
+  })
+}
+
 // Uploads the example as a new plan, and returns the plan's address.
 fn start_plan() -> Text {
   upload("/plans", example).header("location").trim_suffix("/revisions/1")
