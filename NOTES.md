@@ -28,6 +28,9 @@
    root port by exactly one path.
 5. The cable or hub that's blamed for a slow path is on that path, and nothing on it is slower.
 6. A revision that I've uploaded is never changed or lost, whatever is uploaded later.
+7. The verdict and the counts that a list shows for a revision are those of its own report.
+8. A plan's revisions are numbered from 1 with no gap, and each has its file.
+9. A file that fits the format and is a tree is never refused as miswired.
 
 ## Other rules
 
@@ -43,6 +46,8 @@
   leaf identifies it, and the page's table of parts has the rest.
 - Paths are listed depth first, in the order of the ports. Lists show 50 entries, newest first.
 - A plan is listed under the name in its latest revision. Two plans may have the same name.
+- The hourly limit counts new plans, revisions and refused files together. Past it, an upload gets
+  429.
 - Nothing can be deleted. Uploading the same file again makes another revision, unless the request
   repeats an `idempotency-key` header, which gets 409.
 - A report is worked out from the stored file whenever it's shown, so the format has to keep

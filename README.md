@@ -56,20 +56,43 @@ memory as well as on disk, so uploads get 507 once either is full. At the edge o
 
 ## What's proved, and what's tested
 
-These are proved for every plan that has been read from a file:
+**Proved, from a file to its report:**
 
+- A plan is what its file's JSON says. A file passes the check if and only if it fits the format and
+  its parts make a tree, in whatever order they're listed. Joining and measuring the parts never
+  panics.
+- A report's tree has just the plan's parts. No port has two children, and each part is reached by
+  exactly one path.
 - A report's paths over the budget are exactly the root-to-leaf paths whose delay exceeds it, each
   listed once. The same holds for those past the tier limit.
 - A path's delay is the exact sum of its cables and hubs, rounded up once, and it never overflows.
 - A plan is accepted if and only if no part is past the tier limit or over the budget.
-- The cable or hub that's blamed for a delay is on that path, and nothing on it is slower. The hub
-  that's blamed for a depth is the path's first past the limit.
-- A report is only made from a tree that has just the plan's parts, in which no port has two
-  children and each part is reached by exactly one path. That good trees aren't refused is only
-  tested.
-- No route changes or removes a stored revision. This takes the store's library on trust, and is
-  also checked at every change.
+- The cable or hub that's blamed for a delay is on that path, nothing on it is slower, and nothing
+  nearer the root is as slow. The hub that's blamed for a depth is the path's first past the limit.
 
-These are only tested: reading the file, putting a report into the page, the CSV and the lists, and
-that each upload is stored under its own number, even with crashes, disk faults and other uploads
-at the same time.
+**Proved for every route that saves,** including any that's added later:
+
+- No stored revision or file is changed or removed.
+- A plan's revisions are numbered from 1 to its latest with no gap, each has its file, and no file
+  is stored without a revision.
+- Each file that's stored is a tree, and the name, limits, verdict and counts that are stored with
+  it are those of its own report.
+
+The first two are also checked at every change. The third is only proved, since checking it would
+mean reading the file again while other uploads wait.
+
+**Where the proofs stop.** They take the JSON and store libraries on trust, and suppose that a
+request doesn't run out of memory or time. What "fits the format" means comes from the types in
+src/plan.stet, so the limits on names and numbers are only tested. The proofs are about this build,
+and don't look at rows that an earlier one saved.
+
+**Only tested:**
+
+- That the file that's stored is the one that was sent, and that each address shows its own revision.
+- Writing a report into the page, the CSV and the lists. Their cells are compared with a separate
+  model (src/model.tests) on plans that are drawn at random.
+- That files which were once taken stay readable, with the same report. src/plan_file.tests holds
+  the odd ones, and a change to the format has to keep them passing.
+- That a good upload is stored under its own number, and that none is lost, even with crashes, disk
+  faults and other uploads at the same time.
+- The refusals' wording, the pages of long lists, and the limits on size, rate, disk and memory.
