@@ -78,6 +78,39 @@ def check_full_memory():
         assert f">p{len(reports) - 1}, revision 1<" in newest, newest
 
 
+def plan_with_most_parts(number):
+    devices = [
+        {"name": f"sensor-{i}-of-rack-{number}", "parent": "hub", "port": i, "cable_mm": i}
+        for i in range(1, 2000)
+    ]
+    return json.dumps({
+        "name": f"p{number}",
+        "bus": {"budget_ps": 0, "tier_limit": 0, "cable_ps_per_m": 5200},
+        "hub_models": [{"name": "H", "ports": 2000, "delay_ps": 20000}],
+        "parts": [{"name": "hub", "hub_model": "H", "parent": "root", "cable_mm": 1}, *devices],
+    }, indent=4)
+
+
+def check_data_outgrows_memory(file_of, count, memory, less_memory):
+    """Stores more than fits in memory, and reads it back after a restart with less."""
+    data = file_of.__name__
+    reports = []
+    with running(DATA=data, STET_MEMORY=memory) as client:
+        for number in range(count):
+            status, report, _ = upload(client, file_of(number))
+            assert status == 303, f"{status} after {number} files"
+            reports.append(report)
+        assert call(client, "GET", reports[0])[0] == 200
+
+    with running(DATA=data, STET_MEMORY=less_memory) as client:
+        for number, report in enumerate(reports):
+            assert call(client, "GET", f"{report}/plan.json")[2] == file_of(number), report
+            assert f"<h1>p{number}, revision 1</h1>" in call(client, "GET", report)[2], report
+        newest = call(client, "GET", "/")[2].split("<tr><td>")[1]
+        assert f">p{count - 1}, revision 1<" in newest, newest
+        assert upload(client, PLAN)[0] == 303
+
+
 def check_limit_is_per_address():
     with running(DATA="busy") as client:
         assert [upload(client, "no plan")[0] for _ in range(1001)] == [422] * 1000 + [429]
@@ -86,4 +119,6 @@ def check_limit_is_per_address():
 
 
 check_full_memory()
+check_data_outgrows_memory(plan_with_most_parts, 250, memory="64M", less_memory="48M")
+check_data_outgrows_memory(large_file, 800, memory="1G", less_memory="768M")
 check_limit_is_per_address()
