@@ -95,3 +95,16 @@ test "an upload has its own file's summary, and a file that isn't a tree makes n
   expect Upload.of(file) == Upload { file, summary }
   expect Upload.of(each("", example.replace(`"port": 3`, `"port": 2`))) fails _
 }
+
+fn is_on_disk<K: store.SavedKey, V: Copy + Owned + store.DiskRow>(
+  _: store.Table<K, V, store.OnDisk>,
+) -> Bool {
+  true
+}
+
+// Nothing is ever deleted, so a table in memory would one day leave no room for reports. This
+// doesn't compile if State has such a table, or a field that isn't named here.
+test "every table is on disk" {
+  State { plans, revisions, files } = State {}
+  expect is_on_disk(plans) and is_on_disk(revisions) and is_on_disk(files)
+}
