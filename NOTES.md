@@ -31,6 +31,7 @@
 7. The verdict and the counts that a list shows for a revision are those of its own report.
 8. A plan's revisions are numbered from 1 with no gap, and each has its file.
 9. A file that fits the format and is a tree is never refused as miswired.
+10. Stored plans don't use up the server's memory, however many there are.
 
 ## Other rules
 

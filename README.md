@@ -50,9 +50,12 @@ All numbers are whole. A file that doesn't fit this format, or isn't a tree, get
 why, and isn't stored.
 
 An upload may have 1 MB and 2,000 parts, and a name 64 bytes. A cable may be 1,000 km long and take
-1 µs a meter, and a hub may take 1 s. One address may make 1,000 uploads an hour. Plans are held in
-memory as well as on disk, so uploads get 507 once either is full. At the edge of the memory limit,
-`STET_MEMORY`, an upload or the report of a large file may get 503 instead.
+1 µs a meter, and a hub may take 1 s. One address may make 1,000 uploads an hour. Plans are kept on
+disk, and uploads get 507 once it's full.
+
+Give the server 1 GB of memory or more (`STET_MEMORY` sets its limit). Ordinary plans need far less,
+however many there are. But after many files that are nearly all blank space, the store briefly
+takes a few hundred MB, even past a lower limit, and requests can fail meanwhile.
 
 ## What's proved, and what's tested
 
@@ -95,4 +98,5 @@ and don't look at rows that an earlier one saved.
   the odd ones, and a change to the format has to keep them passing.
 - That a good upload is stored under its own number, and that none is lost, even with crashes, disk
   faults and other uploads at the same time.
-- The refusals' wording, the pages of long lists, and the limits on size, rate, disk and memory.
+- That plans can still be uploaded and read once there are more than would fit in memory.
+- The refusals' wording, the pages of long lists, and the limits on size, rate and disk.

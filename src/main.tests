@@ -3,8 +3,9 @@ import csv
 import multipart
 import tasks
 import server/scenarios {
-  Reply, TestClient, anonymous, kill, power_loss, set_disk_fault, start, stored_rows, wait,
+  Reply, TestClient, anonymous, kill, power_loss, set_disk_fault, start, wait,
 }
+import server/scenarios_disk { disk_store_rows }
 import ./model { Drawn, PartCount }
 import ./samples { example }
 import ./scraping { attribute, raw_rows, rows_of }
@@ -48,7 +49,7 @@ test "an upload has to hold a text file" {
     expect send_form(anonymous(), "/plans", multipart.encode([:field("note", "no file")])).status()
       == 400
     expect upload("/plans", [0xff, 0xfe]).status() == 422
-    expect stored_rows("files").is_empty()
+    expect disk_store_rows("files").is_empty()
   })
 }
 
@@ -56,7 +57,7 @@ test "a file that isn't a plan is refused with the reason, and isn't stored" {
   with_server(() => {
     reply = upload("/plans", example.replace("9001", "-1"))
     expect reply.status() == 422 and reply.contains(`Line 11: "parts[2].cable_mm"`)
-    expect stored_rows("files").is_empty()
+    expect disk_store_rows("files").is_empty()
   })
 }
 
@@ -64,7 +65,7 @@ test "a plan that isn't a tree is refused with the reason, and isn't stored" {
   with_server(() => {
     reply = upload("/plans", example.replace(`"port": 3`, `"port": 2`))
     expect reply.status() == 422 and reply.contains("both plugged into port 2 of “desk”")
-    expect stored_rows("files").is_empty()
+    expect disk_store_rows("files").is_empty()
   })
 }
 
@@ -119,7 +120,7 @@ test "a revision of an unknown plan is refused" {
   with_server(() => {
     expect upload("/plans/none/revisions", example).status() == 404
     expect anonymous().get("/plans/none").status() == 404
-    expect stored_rows("files").is_empty()
+    expect disk_store_rows("files").is_empty()
   })
 }
 
@@ -295,7 +296,7 @@ test "an address may upload 1,000 files an hour, counting revisions and refused 
       expect reply.status() == 429 and reply.contains("<h1>Error 429</h1>")
     }
 
-    expect stored_rows("files").size == 2
+    expect disk_store_rows("files").size == 2
     expect anonymous().get("{address}/revisions/2").status() == 200
 
     wait(2m, jumps: 2)

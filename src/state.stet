@@ -55,13 +55,14 @@ pub fn Upload.of(file: Str) -> Upload {
 
 pub data Revision { uploaded: Moment, summary: Summary }
 
+// The tables are on disk, since nothing is ever deleted from them.
 pub type State {
   // The number of each plan's latest revision, by the plan's id. A plan's first revision is 1.
-  pub plans: store.Table<Text, Int> = store.Table(),
+  pub plans: store.Table<Text, Int, store.OnDisk> = store.Table(),
 
   // These two are by plan id and revision number. A file is kept just as it was uploaded.
-  pub revisions: store.Table<(Text, Int), Revision> = store.Table(),
-  pub files: store.Table<(Text, Int), Text> = store.Table(),
+  pub revisions: store.Table<(Text, Int), Revision, store.OnDisk> = store.Table(),
+  pub files: store.Table<(Text, Int), Text, store.OnDisk> = store.Table(),
 }
 
 pub State is store.Tables

@@ -1,6 +1,7 @@
 #!/usr/bin/env python3
 """Takes the built server to the limits that a simulated one lacks: memory, and a second address."""
 import contextlib
+import functools
 import http.client
 import json
 import os
@@ -45,39 +46,11 @@ def upload(client, file):
     return call(client, "POST", "/plans", f"{head}{file}\r\n--edge--\r\n".encode(), headers)
 
 
-def large_file(number):
+def padded_plan(number):
     return PLAN.replace('"p"', f'"p{number}"').ljust(990_000)
 
 
-def check_full_memory():
-    reports = []
-    with running(DATA="full", STET_MEMORY="128M") as client:
-        for number in range(200):
-            status, report, page = upload(client, large_file(number))
-            if status != 303:
-                break
-            reports.append(report)
-        print(f"{status} after {len(reports)} files")
-        assert len(reports) >= 50
-
-        # Here the upload itself is what crosses the limit, and two checks race to refuse it. The
-        # store says that it's full, or the runtime stops the request before it gets that far.
-        assert status == 507 or (status == 503 and "low on memory" in page), page
-
-    # With less memory, the stored files alone are over the limit, and only the store can refuse.
-    with running(DATA="full", STET_MEMORY="108M") as client:
-        assert upload(client, PLAN)[0] == 507
-        assert call(client, "GET", "/")[0] == 200
-
-    # The server starts again with the memory that it filled, and has just the files that it took.
-    with running(DATA="full", STET_MEMORY="128M") as client:
-        for number, report in enumerate(reports):
-            assert call(client, "GET", f"{report}/plan.json")[2] == large_file(number), report
-            assert call(client, "GET", report)[0] == 200, report
-        newest = call(client, "GET", "/")[2].split("<tr><td>")[1]
-        assert f">p{len(reports) - 1}, revision 1<" in newest, newest
-
-
+@functools.cache
 def plan_with_most_parts(number):
     devices = [
         {"name": f"sensor-{i}-of-rack-{number}", "parent": "hub", "port": i, "cable_mm": i}
@@ -118,7 +91,7 @@ def check_limit_is_per_address():
             assert upload(other, PLAN)[0] == 303
 
 
-check_full_memory()
 check_data_outgrows_memory(plan_with_most_parts, 250, memory="64M", less_memory="48M")
-check_data_outgrows_memory(large_file, 800, memory="1G", less_memory="768M")
+# The store needs a few hundred MB to merge its files when their rows compress this well.
+check_data_outgrows_memory(padded_plan, 800, memory="1G", less_memory="768M")
 check_limit_is_per_address()
