@@ -62,8 +62,7 @@ takes a few hundred MB, even past a lower limit, and requests can fail meanwhile
 **Proved, from a file to its report:**
 
 - A plan is what its file's JSON says. A file passes the check if and only if it fits the format and
-  its parts make a tree, in whatever order they're listed. Joining and measuring the parts never
-  panics.
+  its parts make a tree, in whatever order they're listed. No file makes the check panic.
 - A report's tree has just the plan's parts. No port has two children, and each part is reached by
   exactly one path.
 - A report's paths over the budget are exactly the root-to-leaf paths whose delay exceeds it, each

@@ -8,6 +8,7 @@ pub data Checked { name: Text, report: Report }
 // Fails with `Unreadable` if the file doesn't fit the format, or isn't a tree.
 pub fn check(file: Str) -> Checked {
   claim succeeds == (plan.parse(file) returns parsed and is_well_wired(parsed))
+  claim never panics
   claim if succeeds {
     plan.parse(file) returns parsed
       and result.name == parsed.name
