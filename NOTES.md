@@ -40,16 +40,19 @@
 - If several cables or hubs on a path are equally slow, the one nearest the root is blamed.
 - Each hub adds one tier, so the blame for a path's depth goes to its first hub past the limit.
 - The root port is a single port, so it takes one child.
-- Names are compared exactly, including their case. No two parts or hub models share one, and no
-  part is called `root`.
+- Names are compared exactly, including their case. No two parts share one, nor do two hub models,
+  and no part is called `root`.
 - An unknown field in a plan file is refused. A refusal gives only the first fault that's found.
 - A path of over 16 parts is written with its first and last eight, on the page and in the CSV. Its
   leaf identifies it, and the page's table of parts has the rest.
-- Paths are listed depth first, in the order of the ports. Lists show 50 entries, newest first.
+- Paths are listed depth first, in the order of the ports.
+- Lists show 50 entries, newest first. The home page goes by when a plan was started, so a revision
+  doesn't move it up.
 - A plan is listed under the name in its latest revision. Two plans may have the same name.
 - The hourly limit counts new plans, revisions and refused files together. Past it, an upload gets
   429.
-- Nothing can be deleted. Uploading the same file again makes another revision, unless the request
-  repeats an `idempotency-key` header, which gets 409.
+- Nothing can be deleted. Uploading the same file again makes another revision, unless its
+  `idempotency-key` header has been used in the last day. That gets 409, whoever used it and for
+  whatever file.
 - A report is worked out from the stored file whenever it's shown, so the format has to keep
   reading every file that it has ever taken.

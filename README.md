@@ -91,8 +91,8 @@ and don't look at rows that an earlier one saved.
 **Only tested:**
 
 - That the file that's stored is the one that was sent, and that each address shows its own revision.
-- Writing a report into the page, the CSV and the lists. Their cells are compared with a separate
-  model (src/model.tests) on plans that are drawn at random.
+- Writing a report into the page, the CSV and the lists, and the order of its paths. The cells are
+  compared with a separate model (src/model.tests) on plans that are drawn at random.
 - That files which were once taken stay readable, with the same report. src/plan_file.tests holds
   the odd ones, and a change to the format has to keep them passing.
 - That a good upload is stored under its own number, and that none is lost, even with crashes, disk

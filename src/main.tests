@@ -171,6 +171,20 @@ test "whatever fails, no revision is lost, and a retry doesn't store one twice" 
   })
 }
 
+test "an idempotency key refuses any other upload for a day, and is then free" {
+  with_server(() => {
+    client = anonymous().with_header("idempotency-key", "key")
+    expect send_form(client, "/plans", form_with(example)).status() == 303
+
+    form = form_with(each(example, example.replace("9001", "900")))
+    wait(23h, jumps: 2)
+    expect send_form(client, "/plans", form).status() == 409
+    wait(2h, jumps: 2)
+    expect send_form(client, "/plans", form).status() == 303
+    expect disk_store_rows("files").size == 2
+  })
+}
+
 test "the home page has the upload form, and each plan's latest revision" {
   with_server(() => {
     empty = anonymous().get("/")
