@@ -17,6 +17,14 @@
   invents one.
 - **Who may see a plan?** The spec names no accounts, so there are none. Anyone who can reach the
   server can read every plan and add to it.
+- **How much may one caller cost?** The spec sets no quota, so only uploads are limited. One address
+  can store 1 GB an hour, and nothing can be deleted to free the disk. Reports have no limit, and
+  the largest is over 20 MB. A caller who asks for dozens of those without reading them makes other
+  large reports get 503, and hundreds at once can do that to small ones. That passes within seconds
+  of their stopping. A quota for each address would curb both, but a whole office may share one.
+- **Is the CSV for a spreadsheet, or for a program?** It's written for a spreadsheet, so a name such
+  as `007` or `=x` gets a `'` before it. A spreadsheet may still read a leaf called `DEC1` as a date,
+  or round a delay of 12 digits or more. An xlsx file would keep them all exact.
 
 ## What must always hold
 
