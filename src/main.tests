@@ -159,13 +159,37 @@ test "whatever fails, no revision is lost, and a retry doesn't store one twice" 
     client = anonymous().with_header("idempotency-key", "key")
     form = form_with(revised)
     first_try = simulate(() => send_form(client, "{address}/revisions", form))
+    is_shown_at_once = anonymous().get("{address}/revisions/2").status() == 200
+    if first_try.end is :status(303) { expect is_shown_at_once }
+
+    wait(1m)  // An upload that got a 500 may still be on its way to the disk.
     was_stored = anonymous().get("{address}/revisions/2").status() == 200
-    if first_try.end is :status(303) { expect was_stored }
+    if is_shown_at_once { expect was_stored }
 
     // The library doesn't keep a redirect for a repeat, and says that it's already done instead.
     expect send_form(client, "{address}/revisions", form).status()
       == if was_stored { 409 } else { 303 }
     expect anonymous().get("{address}/revisions/1/plan.json").body == example
+    expect anonymous().get("{address}/revisions/2/plan.json").body == revised
+    expect anonymous().get("{address}/revisions/3").status() == 404
+  })
+}
+
+test "a retry that comes while the first try is still being saved doesn't store it twice" {
+  with_server(() => {
+    address = start_plan()
+    revised = example.replace("9001", "900")
+    client = anonymous().with_header("idempotency-key", "key")
+    form = form_with(revised)
+    first_try = simulate(
+      replay: "task_panic(Disk.sync_yielding, 1), cancel(Disk.sync_yielding, 2)",
+      () => send_form(client, "{address}/revisions", form),
+    )
+
+    expect first_try.status() == 500 and anonymous().get("{address}/revisions/2").status() == 404
+    expect send_form(client, "{address}/revisions", form).status() == 409
+    power_loss()
+    start([])
     expect anonymous().get("{address}/revisions/2/plan.json").body == revised
     expect anonymous().get("{address}/revisions/3").status() == 404
   })
