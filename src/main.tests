@@ -5,7 +5,6 @@ import tasks
 import server/scenarios {
   Reply, TestClient, anonymous, kill, power_loss, set_disk_fault, start, wait,
 }
-import server/scenarios_disk { disk_store_rows }
 import ./model { Drawn, PartCount }
 import ./samples { example }
 import ./scraping { attribute, raw_rows, rows_of }
@@ -23,6 +22,15 @@ fn form_with(file: [u8]) -> multipart.EncodedForm {
 }
 
 fn upload(path: Str, file: [u8]) -> Reply { send_form(anonymous(), path, form_with(file)) }
+
+// Adds up the number of each plan's latest revision. No file is stored without one.
+fn stored_revisions() -> Int {
+  home = anonymous().get("/")
+  expect home.status() == 200
+  raw_rows(home.body, "<table>").sum(row => {
+    attribute(row, "href").cut_text("/revisions/").1?.to_int() else panic("a row has a revision")
+  })
+}
 
 test "an upload leads to its report, which outlasts a crash" {
   with_server(() => {
@@ -49,7 +57,7 @@ test "an upload has to hold a text file" {
     expect send_form(anonymous(), "/plans", multipart.encode([:field("note", "no file")])).status()
       == 400
     expect upload("/plans", [0xff, 0xfe]).status() == 422
-    expect disk_store_rows("files").is_empty()
+    expect stored_revisions() == 0
   })
 }
 
@@ -57,7 +65,7 @@ test "a file that isn't a plan is refused with the reason, and isn't stored" {
   with_server(() => {
     reply = upload("/plans", example.replace("9001", "-1"))
     expect reply.status() == 422 and reply.contains(`Line 11: "parts[2].cable_mm"`)
-    expect disk_store_rows("files").is_empty()
+    expect stored_revisions() == 0
   })
 }
 
@@ -65,7 +73,7 @@ test "a plan that isn't a tree is refused with the reason, and isn't stored" {
   with_server(() => {
     reply = upload("/plans", example.replace(`"port": 3`, `"port": 2`))
     expect reply.status() == 422 and reply.contains("both plugged into port 2 of “desk”")
-    expect disk_store_rows("files").is_empty()
+    expect stored_revisions() == 0
   })
 }
 
@@ -120,7 +128,7 @@ test "a revision of an unknown plan is refused" {
   with_server(() => {
     expect upload("/plans/none/revisions", example).status() == 404
     expect anonymous().get("/plans/none").status() == 404
-    expect disk_store_rows("files").is_empty()
+    expect stored_revisions() == 0
   })
 }
 
@@ -205,7 +213,7 @@ test "an idempotency key refuses any other upload for a day, and is then free" {
     expect send_form(client, "/plans", form).status() == 409
     wait(2h, jumps: 2)
     expect send_form(client, "/plans", form).status() == 303
-    expect disk_store_rows("files").size == 2
+    expect stored_revisions() == 2
   })
 }
 
@@ -334,7 +342,7 @@ test "an address may upload 1,000 files an hour, counting revisions and refused 
       expect reply.status() == 429 and reply.contains("<h1>Error 429</h1>")
     }
 
-    expect disk_store_rows("files").size == 2
+    expect stored_revisions() == 2
     expect anonymous().get("{address}/revisions/2").status() == 200
 
     wait(2m, jumps: 2)
