@@ -2,29 +2,7 @@
 
 ## Open questions about the spec
 
-- **What is an "accepted" plan?** The spec says that no accepted plan nests hubs too deeply, and
-  also that a stored plan's page marks the paths that do. So here "accepted" is a verdict, and
-  doesn't mean "stored". A plan that's too deep or too slow is stored and reported as **rejected**.
-  Only a plan with no violation of either kind is **accepted**.
-- **Is a path that's only too deep a "violating path"?** The spec says that those are exactly the
-  paths over the budget. So the page and the download keep two lists apart: the paths over the
-  budget, and the paths that are too deep. A path can be in both.
-- **Who sets the budget and the tier limit?** The spec gives no numbers, and each team designs its
-  own bus, so each plan file states them, along with the cable's delay per meter. A revision can
-  loosen them, so they're shown beside every verdict.
-- **Where is a delay rounded to whole picoseconds?** A cable's delay may have a fraction. The path
-  is summed exactly, and only the sum is rounded, upward. So rounding neither hides a violation nor
-  invents one.
-- **Who may see a plan?** The spec names no accounts, so there are none. Anyone who can reach the
-  server can read every plan and add to it.
-- **How much may one caller cost?** The spec sets no quota, so only uploads are limited. One address
-  can store 1 GB an hour, and nothing can be deleted to free the disk. Reports have no limit, and
-  the largest is over 20 MB. A caller who asks for dozens of those without reading them makes other
-  large reports get 503, and hundreds at once can do that to small ones. That passes within seconds
-  of their stopping. A quota for each address would curb both, but a whole office may share one.
-- **Is the CSV for a spreadsheet, or for a program?** It's written for a spreadsheet, so a name such
-  as `007` or `=x` gets a `'` before it. A spreadsheet may still read a leaf called `DEC1` as a date,
-  or round a delay of 12 digits or more. An xlsx file would keep them all exact.
+None.
 
 ## What must always hold
 
@@ -40,9 +18,20 @@
 8. A plan's revisions are numbered from 1 with no gap, and each has its file.
 9. A file that fits the format and is a tree is never refused as miswired.
 10. Stored plans don't use up the server's memory, however many there are.
+11. A mended plan has no path over the budget and no cable below its minimum, and differs from mine
+    only by shorter cables.
+12. No mend could change fewer cables, and I'm told that there's none only when there's none.
+13. At the longest length shown for a cable, every path through it is within the budget.
 
 ## Other rules
 
+- A path that's only too deep isn't one of the paths over the budget. The page and the CSV keep the
+  two lists apart, and a path can be in both.
+- Each file sets its own budget and tier limit. A revision can loosen them, so they're shown beside
+  every verdict.
+- There are no quotas. Only uploads are limited, so a caller who asks for many large reports without
+  reading them can make other reports get 503, until seconds after they stop.
+- The CSV is for spreadsheets, so a name such as `007` or `=x` gets a `'` before it.
 - A delay that equals the budget is within it, and so is a depth that equals the tier limit.
 - A hub with nothing plugged into it is a leaf. Its own delay and tier count toward its path.
 - If several cables or hubs on a path are equally slow, the one nearest the root is blamed.
@@ -64,3 +53,18 @@
   whatever file.
 - A report is worked out from the stored file whenever it's shown, so the format has to keep
   reading every file that it has ever taken.
+- A part's minimum is a whole number from 0 to its cable's length. Anything else, including `null`,
+  gets a 422 that says which part.
+- A part with no minimum has the bus's, which is 0 if it's left out. If its cable is already shorter
+  than that, it can't be shortened. Minimums never change a verdict or the violations.
+- The margin is the budget less the slowest path's delay, once that's rounded up.
+- A cable's longest length supposes that all others stay as they are. It ignores minimums, stops at
+  1,000 km, and is "none" if even 0 mm is too long.
+- A revision always gets the same mend. No cable that it changes could be 1 mm longer. Where changed
+  cables share a path, the one nearer the root keeps as much as it can.
+- With no mend, the page lists just the paths that are over the budget with every cable at its
+  minimum, and `mended.json` gets 409.
+- A mend ignores depth. For a plan that's too deep, its page warns that it will still be rejected.
+- `mended.json` has just the fields of the uploaded file, in their order. It's indented, unless that
+  would leave it too large to upload.
+- The mend's page and file store nothing, and answer within two seconds for any plan.
