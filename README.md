@@ -49,6 +49,9 @@ A part with a `hub_model` is a hub, and any other is a device. Each names its `p
 All numbers are whole. A file that doesn't fit this format, or isn't a tree, gets a 422 that says
 why, and isn't stored.
 
+A part may give `min_cable_mm`, the shortest cable that would reach it, from 0 to its `cable_mm`.
+`bus` may give one too, for the parts that give none. Minimums never change a verdict.
+
 An upload may have 1 MB and 2,000 parts, and a name 64 bytes. A cable may be 1,000 km long and take
 1 µs a meter, and a hub may take 1 s. One address may make 1,000 uploads an hour. Plans are kept on
 disk, and uploads get 507 once it's full.

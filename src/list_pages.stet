@@ -19,6 +19,10 @@ pub fn home(latest: Page<Entry>) -> Html {
     <p>Each part names its parent, the parent's port and the length of the cable between them.
     A part with a hub_model is a hub, and any other is a device. Delays are in picoseconds, and the
     tier limit is the most hubs that a path may have.</p>
+    <p>A part may give min_cable_mm, the shortest cable that would reach it, from 0 to its cable_mm.
+    The bus may give one too, which is the minimum of each part that gives none, and is 0 if it's
+    left out. A cable that's already shorter than the bus's minimum just can't be shortened.
+    Minimums never change a verdict. They only limit how far a mend may shorten each cable.</p>
     <pre>{example}</pre>
     </details>
     <h2>The latest revision of each plan</h2>

@@ -6,7 +6,7 @@ import server/scenarios {
   Reply, TestClient, anonymous, kill, power_loss, set_disk_fault, start, wait,
 }
 import ./model { Drawn, PartCount }
-import ./samples { example }
+import ./samples { example, rig }
 import ./scraping { attribute, raw_rows, rows_of }
 
 with scenarios
@@ -74,6 +74,18 @@ test "a plan that isn't a tree is refused with the reason, and isn't stored" {
     reply = upload("/plans", example.replace(`"port": 3`, `"port": 2`))
     expect reply.status() == 422 and reply.contains("both plugged into port 2 of “desk”")
     expect stored_revisions() == 0
+  })
+}
+
+test "a minimum that doesn't fit its cable is refused with the part's name, and isn't stored" {
+  with_server(() => {
+    for minimum in ["501", "-1", "2.5"] {
+      reply = upload("/plans", rig([("hub", minimum)]))
+      expect reply.status() == 422 and reply.contains("the part “hub”")
+    }
+
+    expect stored_revisions() == 0
+    expect upload("/plans", rig([("hub", "500")])).status() == 303
   })
 }
 
@@ -221,6 +233,7 @@ test "the home page has the upload form, and each plan's latest revision" {
   with_server(() => {
     empty = anonymous().get("/")
     expect empty.contains(`action="/plans"`) and empty.contains("Nothing has been uploaded")
+    expect empty.contains("min_cable_mm, the shortest cable that would reach it")
 
     first = start_plan()
     second = start_plan()

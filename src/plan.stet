@@ -23,6 +23,7 @@ pub data Bus {
   budget_ps: NonNegative,
   tier_limit: NonNegative,
   cable_ps_per_m: PicosecondsPerMeter,
+  min_cable_mm: Millimeters = 0,  // For each part that gives none.
 }
 
 pub data HubModel { name: Name, ports: Positive, delay_ps: HubPicoseconds }
@@ -37,6 +38,14 @@ pub data Part {
   parent: Name,
   port: Positive = 1,
   cable_mm: Millimeters,
+  min_cable_mm: Millimeters?? = none,  // The inner none is a null, which is refused.
+}
+  where min_cable_mm is none or (min_cable_mm is some(some(least)) and least <= cable_mm),
+    "must have a min_cable_mm from 0 to its cable_mm, or leave it out"
+
+// The least that this part's cable can be shortened to.
+pub fn Part.shortest_mm(self, bus: Bus) -> Millimeters {
+  if @min_cable_mm is some(some(own)) { own } else { min(bus.min_cable_mm, @cable_mm) }
 }
 
 pub type Parts = List<Part> where 1 <= it.size <= max_parts, "must have 1 to 2,000 entries"
@@ -56,6 +65,15 @@ pub fn parse(file: Str) -> Plan {
 
   json.decode_strict<Plan>(file) catch e {
     line = e.offset.map(at => "Line {scan.position(file, at).line}: ") else ""
-    fail Unreadable { message: "{line}{e}" }
+    part = part_with_bad_minimum(file, e.path).map(name => " (the part “{name}”)") else ""
+    fail Unreadable { message: "{line}{e}{part}" }
   }
+}
+
+// The name of the part whose minimum was refused at `path`, if that's the fault and the name can be
+// read. A minimum that doesn't fit its cable is reported at the part itself, as in "parts[2]".
+fn part_with_bad_minimum(file: Str, path: Str) -> Name? {
+  index = try path.trim_suffix(".min_cable_mm").strip_prefix("parts[")?.strip_suffix("]")?.to_int()
+  document = json.parse(file) catch _ { return none }
+  Name.of(try document.at("parts").item(index).at("name").as_text())
 }

@@ -1,4 +1,4 @@
-import ./samples { example }
+import ./samples { example, rig }
 
 fn complaint(file: Str) -> Text {
   _ = parse(file) catch e { return e.message }
@@ -40,4 +40,35 @@ fn with_parts(count: Int) -> Text {
 test "a plan has 1 to 2,000 parts" {
   expect parse(with_parts(2_000)).parts.size == 2_000
   expect complaint(with_parts(each(0, 2_001))).contains("1 to 2,000")
+}
+
+fn shortest_cables(file: Str) -> List<Int> {
+  plan = parse(file)
+  plan.parts.map(part => Int(part.shortest_mm(plan.bus)))
+}
+
+test "a cable's minimum is its part's, or else the bus's, and is never more than the cable" {
+  expect shortest_cables(rig()) == [0, 0, 0, 0, 0]
+  expect shortest_cables(rig([("hub", "500"), ("d", "1")])) == [500, 0, 0, 0, 1]
+  expect shortest_cables(rig([("bus", "600"), ("hub", "300")])) == [300, 500, 550, 600, 600]
+  expect shortest_cables(rig([("bus", "1000000000"), ("b", "0")])) == [500, 500, 0, 600, 700]
+}
+
+test "a part's minimum has to be a whole number up to its cable, or the refusal names the part" {
+  minimum = each("551", "-1", "2.5", "3.0", "1e2", "null", `"3"`, "[]", "99999999999999999999")
+  message = complaint(rig([("b", minimum)]))
+  expect message.starts_with(`Line 7: "parts[2]`) and message.contains("min_cable_mm")
+  expect message.ends_with(" (the part “b”)")
+}
+
+test "a bad minimum is refused by its position, if the part's name can't be read" {
+  file = rig([("b", "-1")])
+  expect complaint(file.replace(`"b"`, each(`""`, "7")))
+    == `Line 7: "parts[2].min_cable_mm": must be 0 to 1000000000`
+  expect complaint(file.replace(`"b"`, `"b`)).starts_with("Line 7: must be JSON")
+}
+
+test "the bus's minimum has to be in a cable's range" {
+  minimum = each("-1", "1000000001", "2.5", "null")
+  expect complaint(rig([("bus", minimum)])).starts_with(`Line 2: "bus.min_cable_mm"`)
 }

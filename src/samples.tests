@@ -3,6 +3,31 @@ import ./plan { Bus, HubModel, Millimeters, Name, Part, Plan, Positive }
 
 pub const example: Str = embed "../examples/test-bench.json"
 
+// A hub with four devices, where a millimeter of cable takes a picosecond. Its paths take 1,100,
+// 1,150, 1,200 and 1,300 ps. `minimums` gives the bus or a part a min_cable_mm, as it's to be
+// written.
+pub fn rig(minimums: [(Str, Str)] = [], budget_ps: Int = 1_000, tier_limit: Int = 1) -> Text {
+  var file = """
+    \{"name": "Rig",
+    "bus": \{"budget_ps": {budget_ps}, "tier_limit": {tier_limit}, "cable_ps_per_m": 1000},
+    "hub_models": [\{"name": "H", "ports": 4, "delay_ps": 100}],
+    "parts": [
+    \{"name": "hub", "hub_model": "H", "parent": "root", "cable_mm": 500},
+    \{"name": "a", "parent": "hub", "port": 1, "cable_mm": 500},
+    \{"name": "b", "parent": "hub", "port": 2, "cable_mm": 550},
+    \{"name": "c", "parent": "hub", "port": 3, "cable_mm": 600},
+    \{"name": "d", "parent": "hub", "port": 4, "cable_mm": 700}]}
+    """
+
+  for (owner, minimum) in minimums {
+    first_field = if owner == "bus" { `"budget_ps"` } else { "\"name\": \"{owner}\"" }
+    expect file.contains(first_field)
+    file = file.replace(first_field, "\"min_cable_mm\": {minimum}, {first_field}")
+  }
+
+  file
+}
+
 // A hub of the model "H", which has two ports and takes 10 ps.
 pub fn hub(name: Name, parent: Name, port: Positive = 1, cable_mm: Millimeters = 1) -> Part {
   Part { name, hub_model: "H", parent, port, cable_mm }
