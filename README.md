@@ -5,6 +5,9 @@ report page. The page marks each root-to-leaf path that's over the timing budget
 deeply, and names the cable or hub to blame. A plan with no such path is **accepted**, and any other
 is **rejected**. Revisions are kept side by side, and each one's violations download as CSV.
 
+A report also gives the plan's **margin**, which is the budget less the slowest path's delay, and the
+longest that each cable may be.
+
 ## Running it
 
     stet build

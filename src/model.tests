@@ -170,6 +170,39 @@ fn written(route: [Piece]) -> Text {
   text
 }
 
+pub fn Drawn.margin_ps(self) -> Int {
+  @budget_ps - (@lines().map(line => line.delay_ps).max() else panic("a plan has a part"))
+}
+
+// The pieces from the root port to each leaf.
+fn Drawn.routes(self) -> List<List<Piece>> {
+  leaves = @pieces.filter(leaf => @pieces.all(piece => piece.parent != leaf.name))
+  leaves.map(leaf => @route_to(leaf.name))
+}
+
+fn Drawn.route_to(self, name: Str) -> List<Piece> {
+  piece = @pieces.first_where(piece => piece.name == name) else return []
+  @route_to(piece.parent) + [copy piece]
+}
+
+// Finds the longest that a part's cable may be by trying lengths, and halving the range each time.
+pub fn Drawn.longest_mm(self, name: Str) -> Int? {
+  routes = @routes().filter(route => route.any(piece => piece.name == name))
+  var good = -1, bad = 1_000_000_001
+  while bad - good > 1 {
+    tried = (good + bad) / 2
+    is_within = routes.all(route => {
+      cable_mm = route.sum(piece => if piece.name == name { tried } else { piece.cable_mm })
+      hub_ps = route.sum(piece => piece.hub?.delay_ps else 0)
+      cable_mm * @ps_per_m + hub_ps * 1_000 <= @budget_ps * 1_000
+    })
+
+    if is_within { good = tried } else { bad = tried }
+  }
+
+  if good < 0 { none } else { good }
+}
+
 // The part of a delay that's under a picosecond, as in ".25", or "" if there's none.
 pub fn Cause.fraction(self) -> Text {
   var digits = ".{(@delay_fs % 1_000).zero_pad(3)}"

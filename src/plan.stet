@@ -5,8 +5,9 @@ import scan
 // The limits are far beyond any real bus. Together they keep the longest possible path, counted in
 // femtoseconds, inside an Int.
 pub const max_parts = 2_000
+pub const max_cable_mm = 1_000_000_000
 
-pub type Millimeters = Int where 0 <= it <= 1_000_000_000
+pub type Millimeters = Int where 0 <= it <= max_cable_mm
 pub type PicosecondsPerMeter = Int where 1 <= it <= 1_000_000
 pub type HubPicoseconds = Int where 0 <= it <= 1_000_000_000_000
 pub type NonNegative = Int where it >= 0

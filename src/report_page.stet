@@ -1,19 +1,25 @@
 // The sections of a report's page.
 import markup
+import ./plan { Millimeters }
 import ./report { Path, Report }
+import ./timing
 import ./tree { Tree }
 import ./wording
 
 pub fn content(report: Report) -> Html {
   bus = report.tree.bus
+  margin_ps = timing.margin_ps(report.tree, timing.present_lengths(report.tree))
   """
     <p>{verdict(report.is_accepted())} The budget is {ps(bus.budget_ps)}, the tier limit is
     {bus.tier_limit}, and a meter of cable takes {ps(bus.cable_ps_per_m)}.</p>
+    <p>The margin is <b>{ps(margin_ps)}</b>, which is the budget less the slowest path's delay.</p>
     <h2>Paths over the budget: {report.over_budget.size}</h2>
     {over_budget_table(report)}
     <h2>Paths that are too deep: {report.too_deep.size}</h2>
     {too_deep_table(report)}
     <h2>All parts</h2>
+    <p>A part's longest cable keeps every path through it within the budget, if all of the other
+    cables stay as they are.</p>
     {parts_table(report)}
     """
 }
@@ -23,6 +29,8 @@ pub fn verdict(is_accepted: Bool) -> Html {
 }
 
 pub fn ps(delay: Int) -> Text { "{delay.with_commas()} ps" }
+
+pub fn mm(length: Int) -> Text { "{length.with_commas()} mm" }
 
 fn over_budget_table(report: Report) -> Html {
   if report.over_budget.is_empty() { return "<p>Every path is within the budget.</p>" }
@@ -61,14 +69,16 @@ fn too_deep_row(tree: Tree, path: Path) -> Html {
 fn parts_table(report: Report) -> Html {
   slow_leaves = Set.of(report.over_budget.map(path => path.end))
   deep_leaves = Set.of(report.too_deep.map(path => path.end))
+  longest = timing.longest_cables(report.tree)
   rows = report.paths.map(path => {
-    part_row(report.tree, path, slow_leaves.has(path.end), deep_leaves.has(path.end))
+    at = path.end
+    part_row(report.tree, path, longest[at], slow_leaves.has(at), deep_leaves.has(at))
   })
 
   """
     <table id="parts">
-    <tr><th>Part<th>Kind<th>Plugged into<th class="number">Cable<th class="number">Delay from the root
-    <th class="number">Tiers<th>Its path
+    <tr><th>Part<th>Kind<th>Plugged into<th class="number">Cable<th class="number">Longest cable
+    <th class="number">Delay from the root<th class="number">Tiers<th>Its path
     {rows}</table>
     """
 }
@@ -76,7 +86,13 @@ fn parts_table(report: Report) -> Html {
 // Past this, indenting a part would push the other columns off the page.
 const max_indent = 12
 
-fn part_row(tree: Tree, path: Path, is_over_budget: Bool, is_too_deep: Bool) -> Html {
+fn part_row(
+  tree: Tree,
+  path: Path,
+  longest_mm: Millimeters?,
+  is_over_budget: Bool,
+  is_too_deep: Bool,
+) -> Html {
   node = tree.nodes[path.end]
   hubs_above = if node.model is none { path.tiers } else { path.tiers - 1 }
   kind = node.model.map(model => "{model.name} hub, {ps(model.delay_ps)}") else "device"
@@ -87,7 +103,7 @@ fn part_row(tree: Tree, path: Path, is_over_budget: Bool, is_too_deep: Bool) -> 
     <tr id="part-{path.end}">
     <td><span class="indent">{"· ".repeat(min(hubs_above, max_indent))}</span>{node.part.name}
     <td>{kind}<td>{node.part.parent}, port {node.part.port}
-    <td class="number">{node.part.cable_mm.with_commas()} mm<td class="number">{ps(path.delay_ps())}
-    <td class="number">{path.tiers}<td>{marks}
+    <td class="number">{mm(node.part.cable_mm)}<td class="number">{longest_mm.map(length => mm(length)) else "none"}
+    <td class="number">{ps(path.delay_ps())}<td class="number">{path.tiers}<td>{marks}
     """
 }

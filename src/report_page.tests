@@ -1,4 +1,4 @@
-import ./model { Line, PartCount }
+import ./model { Drawn, Line, PartCount }
 import ./plan
 import ./samples { example }
 import ./scraping { attribute, raw_rows, rows_of }
@@ -21,14 +21,14 @@ test "the page lists each violation, and what's to blame" {
 
 test "the tree marks the leaf of each violating path" {
   expect rows_of(page_for(example), "parts") == [
-    "desk|H4 hub, 20,000 ps|root, port 1|1,000 mm|25,200 ps|1|",
-    "· keypad|device|desk, port 1|500 mm|27,800 ps|1|",
-    "· camera|device|desk, port 2|9,001 mm|72,006 ps|1|over budget",
-    "· rack|Mini hub, 9,000 ps|desk, port 3|2,000 mm|44,600 ps|2|",
-    "· · scope|device|rack, port 1|1,500 mm|52,400 ps|2|",
-    "· · shelf|Mini hub, 9,000 ps|rack, port 2|300 mm|55,160 ps|3|",
-    "· · · probe|device|shelf, port 1|250 mm|56,460 ps|3|too deep",
-    "· · · logger|device|shelf, port 2|3,500 mm|73,360 ps|3|over budget too deep",
+    "desk|H4 hub, 20,000 ps|root, port 1|1,000 mm|353 mm|25,200 ps|1|",
+    "· keypad|device|desk, port 1|500 mm|8,615 mm|27,800 ps|1|",
+    "· camera|device|desk, port 2|9,001 mm|8,615 mm|72,006 ps|1|over budget",
+    "· rack|Mini hub, 9,000 ps|desk, port 3|2,000 mm|1,353 mm|44,600 ps|2|",
+    "· · scope|device|rack, port 1|1,500 mm|4,884 mm|52,400 ps|2|",
+    "· · shelf|Mini hub, 9,000 ps|rack, port 2|300 mm|none|55,160 ps|3|",
+    "· · · probe|device|shelf, port 1|250 mm|2,853 mm|56,460 ps|3|too deep",
+    "· · · logger|device|shelf, port 2|3,500 mm|2,853 mm|73,360 ps|3|over budget too deep",
   ]
 }
 
@@ -55,6 +55,7 @@ test "a drawn plan's verdict and violations agree with the model" (seed: Int, si
     ">{drawn.verdict()}</b> The budget is {drawn.budget_ps.with_commas()} ps, the tier limit is {drawn.tier_limit}, "
       + "and a meter of cable takes {drawn.ps_per_m.with_commas()} ps."
   )
+  expect page.contains("The margin is <b>{drawn.margin_ps().with_commas()} ps</b>")
   expect page.contains("over the budget: {slow.size}<") and page.contains("too deep: {deep.size}<")
   expect page.contains("Every path is within the budget") == slow.is_empty()
   expect page.contains("Every path is within the tier limit") == deep.is_empty()
@@ -70,10 +71,11 @@ test "a drawn plan's verdict and violations agree with the model" (seed: Int, si
   })
 }
 
-fn model_part_row(line: Line) -> Text {
+fn model_part_row(drawn: Drawn, line: Line) -> Text {
   piece = line.piece
   indent = "· ".repeat(min(line.tiers - if piece.hub is none { 0 } else { 1 }, 12))
   kind = piece.hub.map(hub => "{hub.name} hub, {hub.delay_ps.with_commas()} ps") else "device"
+  longest = drawn.longest_mm(piece.name).map(mm => "{mm.with_commas()} mm") else "none"
   marks = match (line.is_over_budget, line.is_too_deep) {
     (true, true) => "over budget too deep"
     (true, false) => "over budget"
@@ -82,7 +84,7 @@ fn model_part_row(line: Line) -> Text {
   }
 
   "{indent}{piece.name}|{kind}|{piece.parent}, port {piece.port}|{piece.cable_mm.with_commas()} mm|"
-    + "{line.delay_ps.with_commas()} ps|{line.tiers}|{marks}"
+    + "{longest}|{line.delay_ps.with_commas()} ps|{line.tiers}|{marks}"
 }
 
 test "a drawn plan's parts agree with the model, and each blame links to its part" (
@@ -92,7 +94,7 @@ test "a drawn plan's parts agree with the model, and each blame links to its par
   drawn = model.draw(seed, size)
   page = page_for(drawn.file())
   lines = drawn.lines()
-  expect rows_of(page, "parts") == lines.map(model_part_row)
+  expect rows_of(page, "parts") == lines.map(line => model_part_row(drawn, line))
 
   anchors = raw_rows(page, `<table id="parts">`).map(row => "#{attribute(row, "id")}")
   linked = raw_rows(page, `<table id="over-budget">`).map(row => {
@@ -110,6 +112,6 @@ test "the headings are in the order of the cells" {
   expect headings == [
     "Path|Delay|Over by|Largest contributor|Its delay",
     "Path|Tiers|Over by|First hub past the limit",
-    "Part|Kind|Plugged into|Cable|Delay from the root|Tiers|Its path",
+    "Part|Kind|Plugged into|Cable|Longest cable|Delay from the root|Tiers|Its path",
   ]
 }
