@@ -1,0 +1,45 @@
+import ./samples { example, rig }
+
+// The new lengths and the margin after them, or else the paths that can't be mended.
+fn outline(file: Str) -> Text {
+  tree = Tree.of(plan.parse(file))
+  match Mend.of(Report.of(tree)) {
+    :lengths(lengths) =>
+      "{lengths.map(mm => "{mm}").join(" ")}: {timing.margin_ps(tree, lengths)} ps"
+    :impossible(stuck) =>
+      stuck.map(each => "{tree.nodes[each.path.end].part.name} takes {each.least_ps} ps").join(", ")
+  }
+}
+
+test "one cut to a hub's cable clears every path, whatever the tier limit" {
+  expect outline(rig(tier_limit: each(0, 1))) == "200 500 550 600 700: 0 ps"
+}
+
+test "no cable goes below its minimum" {
+  expect outline(rig([("bus", "300")])) == "300 500 550 600 600: 0 ps"
+  expect outline(rig([("bus", "600"), ("hub", "300")])) == "300 500 550 600 600: 0 ps"
+}
+
+test "a hub's cable is left alone if cutting it would spare no other" {
+  expect outline(rig([("hub", "450")])) == "500 400 400 400 400: 0 ps"
+}
+
+test "a cable may be cut to nothing" {
+  expect outline(rig(budget_ps: 650)) == "0 500 550 550 550: 0 ps"
+}
+
+test "there's no mend only if a path is over at its minimums" {
+  expect outline(rig([("hub", "300"), ("d", "601")])) == "d takes 1001 ps"
+  expect outline(rig([("hub", "300"), ("d", "600")])) == "300 500 550 600 600: 0 ps"
+  expect outline(rig([("bus", "1000")], budget_ps: 1_150)) == "c takes 1200 ps, d takes 1300 ps"
+}
+
+test "a plan that's within its budget keeps its lengths" {
+  expect outline(rig(budget_ps: 1_300)) == "500 500 550 600 700: 0 ps"
+  expect outline(rig(budget_ps: Int.max_value())) == "500 500 550 600 700: 9223372036854774507 ps"
+}
+
+test "of two cuts on one path, the one nearer the root is as small as it can be" {
+  file = rig([("hub", "300"), ("a", "500"), ("b", "550"), ("d", "500")], budget_ps: 1_025)
+  expect outline(file) == "325 500 550 600 600: 0 ps"
+}
