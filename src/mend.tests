@@ -1,3 +1,4 @@
+import ./model { Drawn, PartCount }
 import ./samples { example, rig }
 
 // The new lengths and the margin after them, or else the paths that can't be mended.
@@ -42,4 +43,34 @@ test "a plan that's within its budget keeps its lengths" {
 test "of two cuts on one path, the one nearer the root is as small as it can be" {
   file = rig([("hub", "300"), ("a", "500"), ("b", "550"), ("d", "500")], budget_ps: 1_025)
   expect outline(file) == "325 500 550 600 600: 0 ps"
+}
+
+// The changed cables by their parts' names, or none if there's no mend.
+fn changes_for(drawn: Drawn) -> Map<Text, Int>? {
+  tree = Tree.of(plan.parse(drawn.file()))
+  :lengths(lengths) = Mend.of(Report.of(tree)) else return none
+  var changes = Map<Text, Int>()
+  for at, node in tree.nodes {
+    if lengths[at] != node.part.cable_mm { changes[node.part.name] = lengths[at] }
+  }
+
+  changes
+}
+
+type FewParts = Int where 1 <= it <= 10
+
+test "a mend changes as few cables as the best of all choices" (seed: Int, size: FewParts) {
+  drawn = model.draw_with_minimums(seed, size)
+  expect changes_for(drawn).map(changes => Int(changes.size)) == drawn.fewest_changes()
+}
+
+test "a mend clears every path, keeps to the minimums, and cuts no more than it must" (
+  seed: Int,
+  size: PartCount,
+) {
+  for drawn in [model.draw(seed, size), model.draw_with_minimums(seed, size)] {
+    changes = changes_for(drawn)
+    expect (changes is none) == not drawn.at_minimums().over_budget().is_empty()
+    if changes is some(found) { drawn.expect_mended_by(found) }
+  }
 }

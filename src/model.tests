@@ -4,13 +4,22 @@ import json
 import random
 
 pub data HubKind { name: Text, ports: Int, delay_ps: Int }
-pub data Piece { name: Text, hub: HubKind?, parent: Text, port: Int, cable_mm: Int }
+
+pub data Piece {
+  name: Text,
+  hub: HubKind?,
+  parent: Text,
+  port: Int,
+  cable_mm: Int,
+  min_mm: Int? = none,
+}
 
 pub data Drawn {
   name: Text,
   budget_ps: Int,
   tier_limit: Int,
   ps_per_m: Int,
+  min_mm: Int? = none,
   kinds: List<HubKind>,
   pieces: List<Piece>,
 }
@@ -68,6 +77,25 @@ pub fn draw(seed: Int, size: PartCount) -> Drawn {
   }
 }
 
+// A plan with minimums. Its budget is mostly between what its slowest path takes and the least that
+// it could, so that there's a mend to find.
+pub fn draw_with_minimums(seed: Int, size: PartCount) -> Drawn {
+  var drawn = draw(seed, size), rng = random.new(u64.wrap(seed) +% 1)
+  scale = pick(edit rng, [4, 1_000, 1_000_000_000])  // Small lengths make ties.
+  drawn.min_mm = if rng.below(2) == 0 { rng.below(scale / 2) } else { none }
+  for edit piece in drawn.pieces {
+    piece.cable_mm = rng.below(scale + 1)
+    if rng.below(2) == 0 { piece.min_mm = rng.below(piece.cable_mm + 1) }
+  }
+
+  most_ps = drawn.budget_ps - drawn.margin_ps()
+  least_ps = drawn.budget_ps - drawn.at_minimums().margin_ps()
+  between = least_ps + rng.below(most_ps - least_ps + 1) / pick(edit rng, [1, 4])
+  drawn.budget_ps =
+    pick(edit rng, [max(least_ps - 1, 0), least_ps, between, between, between, most_ps])
+  drawn
+}
+
 pub fn Drawn.file(self) -> Text {
   kinds = @kinds.map(kind => {
     json.object()
@@ -80,12 +108,14 @@ pub fn Drawn.file(self) -> Text {
   pieces = @pieces.map(piece => {
     var part = json.object().put("name", piece.name).put("parent", piece.parent)
     if piece.hub is some(kind) { part = part.put("hub_model", kind.name) }
+    if piece.min_mm is some(mm) { part = part.put("min_cable_mm", mm) }
     part.put("port", piece.port).put("cable_mm", piece.cable_mm).finish()
   })
 
+  minimum = @min_mm.map(mm => ", \"min_cable_mm\": {mm}") else ""
   """
     \{"name": {json.quote(@name)},
-    "bus": \{"budget_ps": {@budget_ps}, "tier_limit": {@tier_limit}, "cable_ps_per_m": {@ps_per_m}},
+    "bus": \{"budget_ps": {@budget_ps}, "tier_limit": {@tier_limit}, "cable_ps_per_m": {@ps_per_m}{minimum}},
     "hub_models": [{kinds.join(",")}],
     "parts": [{pieces.join(",")}]}
     """
@@ -203,6 +233,54 @@ pub fn Drawn.longest_mm(self, name: Str) -> Int? {
   if good < 0 { none } else { good }
 }
 
+fn Drawn.shortest_mm(self, piece: Piece) -> Int {
+  if piece.min_mm is some(own) { return own }
+  general = @min_mm else 0
+  if piece.cable_mm < general { piece.cable_mm } else { general }
+}
+
+pub fn Drawn.at_minimums(self) -> Drawn {
+  Drawn { ..self, pieces: @pieces.map(piece => Piece { ..piece, cable_mm: @shortest_mm(piece) }) }
+}
+
+// The same plan, with new lengths for the parts that are named.
+pub fn Drawn.with_lengths(self, lengths: Map<Text, Int>) -> Drawn {
+  pieces =
+    @pieces.map(piece => Piece { ..piece, cable_mm: lengths.get(piece.name) else piece.cable_mm })
+  Drawn { ..self, pieces }
+}
+
+// Tries every set of cables at their minimums, so it only suits a small plan.
+pub fn Drawn.fewest_changes(self) -> Int? {
+  routes = @routes().map(route => route.map(piece => @pieces.find(piece) else panic("it's listed")))
+  var counts = List<Int>()
+  for set in 0..(1 << @pieces.size) {
+    is_cut = List.filled_by(@pieces.size, i => ((set >> i) & 1) == 1)
+    delays_fs = List.filled_by(@pieces.size, i => {
+      piece = @pieces[i]
+      cable_mm = if is_cut[i] { @shortest_mm(piece) } else { piece.cable_mm }
+      cable_mm * @ps_per_m + (piece.hub?.delay_ps else 0) * 1_000
+    })
+
+    if routes.all(route => route.sum(i => delays_fs[i]) <= @budget_ps * 1_000) {
+      counts.push(is_cut.count(cut => cut))
+    }
+  }
+
+  counts.min()
+}
+
+// Checks all that's asked of a mend's changes, apart from their number.
+pub fn Drawn.expect_mended_by(self, changes: Map<Text, Int>) {
+  mended = @with_lengths(changes)
+  expect mended.over_budget().is_empty()
+  for name, length in changes {
+    piece = @pieces.first_where(piece => piece.name == name) else panic("there's no {name}")
+    expect @shortest_mm(piece) <= length < piece.cable_mm
+    expect not mended.with_lengths(Map.of_pairs([(name, length + 1)])).over_budget().is_empty()
+  }
+}
+
 // The part of a delay that's under a picosecond, as in ".25", or "" if there's none.
 pub fn Cause.fraction(self) -> Text {
   var digits = ".{(@delay_fs % 1_000).zero_pad(3)}"
@@ -220,4 +298,9 @@ test "the drawn plans have every kind of case that a report can show" {
   expect slow.any(line => line.route.contains("more)")) and slow.any(line => line.piece.port > 9)
   expect slow.any(line => line.slowest.label.starts_with("hub"))
   expect slow.any(line => line.slowest.fraction() != "")
+}
+
+test "the plans with minimums need no mend, small and large ones, or have none" {
+  counts = List.filled_by(100, seed => draw_with_minimums(seed, 10).fewest_changes() else -1)
+  expect [-1, 0, 1, 2, 3, 4, 5].all(count => counts.has(count))
 }
