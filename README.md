@@ -6,7 +6,8 @@ deeply, and names the cable or hub to blame. A plan with no such path is **accep
 is **rejected**. Revisions are kept side by side, and each one's violations download as CSV.
 
 A report also gives the plan's **margin**, which is the budget less the slowest path's delay, and the
-longest that each cable may be.
+longest that each cable may be. It links to the **mend**, which says how to bring every path within
+the budget by shortening as few cables as possible.
 
 ## Running it
 
@@ -31,6 +32,7 @@ read every plan and add to it.
 | `GET /plans/ID/revisions/N` | Shows the report |
 | `GET /plans/ID/revisions/N/violations.csv` | Downloads the violations |
 | `GET /plans/ID/revisions/N/plan.json` | Downloads the file as it was uploaded |
+| `GET /plans/ID/revisions/N/mend` | Shows which cables to shorten, or why there's no mend |
 
 ## A plan file
 

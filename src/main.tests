@@ -47,7 +47,8 @@ test "an upload leads to its report, which outlasts a crash" {
 test "an unknown plan or revision gets a page that says so" {
   with_server(() => {
     first = upload("/plans", example).header("location")
-    reply = anonymous().get(each("/plans/none/revisions/1", "{first}0", "{first}x"))
+    unknown = each("/plans/none/revisions/1", "{first}0", "{first}x")
+    reply = anonymous().get(unknown + each("", "/mend"))
     expect reply.status() == 404 and reply.contains("<h1>Error 404</h1>")
   })
 }
@@ -133,6 +134,39 @@ test "a revision is kept beside the earlier one, which doesn't change" {
       and newer.contains("Accepted")
       and newer.contains("80,000 ps")
     expect older is some(row) and row.contains("Rejected") and row.contains("2027-03-01 09:00")
+  })
+}
+
+test "the report has the margin and the longest cables, and links to a mend that never changes" {
+  with_server(() => {
+    address = upload("/plans", rig()).header("location")
+    report = anonymous().get(address)
+    expect report.contains("over the budget: 4<") and report.contains("margin is <b>-300 ps</b>")
+    expect rows_of(report.body, "parts").map(row => row.split('|').list()[4]).join(", ")
+      == "200 mm, 400 mm, 400 mm, 400 mm, 400 mm"
+    expect report.contains("href=\"{address}/mend\"")
+
+    page = anonymous().get("{address}/mend")
+    expect page.status() == 200 and page.contains("<h1>Mend for Rig, revision 1</h1>")
+    expect rows_of(page.body, "changes") == ["hub|root|500 mm|200 mm"]
+    expect page.contains("margin after the mend is <b>0 ps</b>")
+
+    kill()
+    start([])
+    expect anonymous().get("{address}/mend").body == page.body
+    expect stored_revisions() == 1
+  })
+}
+
+test "minimums can rule out a mend, but don't change the violations" {
+  with_server(() => {
+    plain = upload("/plans", rig()).header("location")
+    address = upload("/plans", rig([("hub", "300"), ("d", "601")])).header("location")
+    page = anonymous().get("{address}/mend")
+    expect page.status() == 200 and page.contains("There's no mend")
+    expect rows_of(page.body, "stuck") == ["root → hub → d|1,001 ps"]
+    expect anonymous().get("{address}/violations.csv").body
+      == anonymous().get("{plain}/violations.csv").body
   })
 }
 

@@ -8,6 +8,8 @@ import server/sheets
 import server/verbs { Verbs }
 import ./layout
 import ./list_pages { Entry }
+import ./mend { Mend }
+import ./mend_page
 import ./plan_file { Checked }
 import ./report_page
 import ./report_sheet
@@ -26,6 +28,7 @@ pub fn add_routes(edit router: http.Router<()>) {
   router.read("GET /plans/:id/revisions/:number", show_report)
   router.read("GET /plans/:id/revisions/:number/violations.csv", download_violations)
   router.read("GET /plans/:id/revisions/:number/plan.json", download_plan)
+  router.read("GET /plans/:id/revisions/:number/mend", show_mend)
   router.with(http.Options { max_body: max_upload_bytes }, uploads => {
     uploads.write("POST /plans", add_plan)
     uploads.write("POST /plans/:id/revisions", add_revision)
@@ -71,6 +74,7 @@ fn show_report(_: Anyone, request: Request, id: Str, number: Int) -> Response {
       """
         <nav>
         <a href="/plans/{id}">See all revisions, or add one</a>
+        <a href="/plans/{id}/revisions/{number}/mend">See which cables to shorten</a>
         <a href="/plans/{id}/revisions/{number}/violations.csv">Download the violations</a>
         <a href="/plans/{id}/revisions/{number}/plan.json">Download the plan file</a>
         </nav>
@@ -90,6 +94,25 @@ fn download_violations(_: Anyone, request: Request, id: Str, number: Int) -> Res
 
 fn download_plan(_: Anyone, request: Request, id: Str, number: Int) -> Response {
   http.download("plan revision {number}.json", stored_file(request, id, number).into_bytes())
+}
+
+fn show_mend(_: Anyone, request: Request, id: Str, number: Int) -> Response {
+  file = stored_file(request, id, number)
+  request.compute(() => {
+    Checked { name, report } = check_stored(file)
+    mend = Mend.of(report)
+    layout.respond(
+      200,
+      "Mend for {name}, revision {number}",
+      """
+        <nav>
+        <a href="/plans/{id}/revisions/{number}">See the report</a>
+        <a href="/plans/{id}">See all revisions, or add one</a>
+        </nav>
+        {mend_page.content(report, mend)}
+        """,
+    )
+  })
 }
 
 fn stored_file(request: Request, id: Str, number: Int) -> Text {

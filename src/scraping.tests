@@ -16,6 +16,14 @@ pub fn rows_of(page: Str, table_id: Str) -> List<Text> {
   raw_rows(page, "<table id=\"{table_id}\">").map(row => cells(row))
 }
 
+// Returns the new length of each cable that a mend's page lists, by its part's name.
+pub fn new_lengths(page: Str) -> Map<Text, Int> {
+  Map.of(rows_of(page, "changes"), row => {
+    digits = row.split('|').last()?.trim_suffix(" mm").replace(",", "")
+    (Text(row.cut('|').0), digits?.to_int() else panic("a row ends with a length"))
+  })
+}
+
 // Returns the value of the first attribute with this name.
 pub fn attribute(markup: Str, name: Str) -> Text {
   (markup.cut_text(" {name}=\"").1 else panic("there's no {name} in {markup}")).cut('"').0

@@ -1,0 +1,74 @@
+// The sections of a mend's page.
+import markup
+import ./mend { Mend, Stuck }
+import ./plan { Millimeters }
+import ./report { Report }
+import ./report_page { mm, ps }
+import ./timing
+import ./tree { Node, Tree }
+import ./wording
+
+pub fn content(report: Report, mend: Mend) -> Html {
+  advice = match mend {
+    :lengths(lengths) => changes(report.tree, lengths)
+    :impossible(stuck) => stuck_table(report.tree, stuck)
+  }
+
+  """
+    {depth_warning(report)}
+    {advice}
+    """
+}
+
+pub const no_mend: Text =
+  "There's no mend, since some path is over the budget even with every cable at its minimum."
+
+fn depth_warning(report: Report) -> Html {
+  if report.too_deep.is_empty() { return "" }
+  """
+    <p><b class="bad">Too deep</b> Shorter cables can't cure depth, so this plan will still be rejected.</p>
+    """
+}
+
+fn changes(tree: Tree, lengths: [Millimeters]) -> Html {
+  margin = ps(timing.margin_ps(tree, lengths))
+  var rows = List<Html>()
+  for at, node in tree.nodes {
+    if lengths[at] != node.part.cable_mm { rows.push(change_row(node, lengths[at])) }
+  }
+
+  if rows.is_empty() {
+    return "<p>No path is over the budget, so there's nothing to shorten. The margin is <b>{margin}</b>.</p>"
+  }
+
+  """
+    <h2>Cables to shorten: {rows.size}</h2>
+    <table id="changes">
+    <tr><th>Part<th>Parent<th class="number">Present length<th class="number">New length
+    {rows}</table>
+    <p>The margin after the mend is <b>{margin}</b>.</p>
+    """
+}
+
+fn change_row(node: Node, new_mm: Millimeters) -> Html {
+  """
+    <tr><td>{node.part.name}<td>{node.part.parent}
+    <td class="number">{mm(node.part.cable_mm)}<td class="number">{mm(new_mm)}
+    """
+}
+
+fn stuck_table(tree: Tree, stuck: [Stuck]) -> Html {
+  """
+    <p>{no_mend} The budget is {ps(tree.bus.budget_ps)}.</p>
+    <h2>Paths that can't be mended: {stuck.size}</h2>
+    <table id="stuck">
+    <tr><th>Path<th class="number">Least delay
+    {stuck.map(each => stuck_row(tree, each))}</table>
+    """
+}
+
+fn stuck_row(tree: Tree, stuck: Stuck) -> Html {
+  """
+    <tr><td>{wording.route(tree, stuck.path)}<td class="number">{ps(stuck.least_ps)}
+    """
+}

@@ -1,0 +1,66 @@
+import ./model { PartCount }
+import ./samples { rig }
+import ./scraping { rows_of }
+
+fn page_for(file: Str) -> Text {
+  report = Report.of(Tree.of(plan.parse(file)))
+  content(report, Mend.of(report)).into_text()
+}
+
+test "the page lists the changed cables under their headings" {
+  page = page_for(rig(budget_ps: 650))
+  expect page.contains(
+    `Part<th>Parent<th class="number">Present length<th class="number">New length`
+  )
+  expect rows_of(page, "changes")
+    == ["hub|root|500 mm|0 mm", "c|hub|600 mm|550 mm", "d|hub|700 mm|550 mm"]
+}
+
+test "the margin after a mend is what's left by whole millimeters" {
+  page = page_for(
+    [
+      `{"name": "Desk", "bus": {"budget_ps": 70000, "tier_limit": 2, "cable_ps_per_m": 5200},`,
+      `"hub_models": [{"name": "H4", "ports": 4, "delay_ps": 20000}], "parts": [`,
+      `{"name": "desk", "hub_model": "H4", "parent": "root", "cable_mm": 1000, "min_cable_mm": 1000},`,
+      `{"name": "camera", "parent": "desk", "cable_mm": 9001}]}`,
+    ].join("")
+  )
+
+  expect rows_of(page, "changes") == ["camera|desk|9,001 mm|8,615 mm"]
+  expect page.contains("The margin after the mend is <b>2 ps</b>")
+}
+
+test "a plan that's too deep has the same advice, and a warning" {
+  (minimums, budget_ps) = each(("0", 1_000), ("0", 1_300), ("700", 1_000))
+  plain = page_for(rig([("bus", minimums)], budget_ps))
+  deep = page_for(rig([("bus", minimums)], budget_ps, tier_limit: 0))
+  expect deep.ends_with(plain) and deep.contains("will still be rejected")
+  expect not plain.contains("rejected")
+}
+
+test "a drawn plan's page agrees with the model" (seed: Int, size: PartCount) {
+  drawn = model.draw_with_minimums(seed, size)
+  page = page_for(drawn.file())
+  stuck = drawn.at_minimums().over_budget()
+  expect page.contains("will still be rejected") == not drawn.too_deep().is_empty()
+  expect page.contains("nothing to shorten") == drawn.over_budget().is_empty()
+  expect page.contains("no mend") == not stuck.is_empty()
+  expect rows_of(page, "stuck")
+    == stuck.map(line => "{line.route}|{line.delay_ps.with_commas()} ps")
+
+  rows = rows_of(page, "changes")
+  if not stuck.is_empty() {
+    expect rows.is_empty() and page.contains("be mended: {stuck.size}<")
+    return
+  }
+
+  changes = scraping.new_lengths(page)
+  drawn.expect_mended_by(changes)
+  expect page.contains(" is <b>{drawn.with_lengths(changes).margin_ps().with_commas()} ps</b>")
+  expect page.contains("to shorten: {rows.size}<") == not rows.is_empty()
+  expect rows == drawn.lines().filter_map(line => {
+    piece = line.piece
+    new_mm = try changes.get(piece.name)
+    some("{piece.name}|{piece.parent}|{piece.cable_mm.with_commas()} mm|{new_mm.with_commas()} mm")
+  })
+}
