@@ -33,6 +33,7 @@ read every plan and add to it.
 | `GET /plans/ID/revisions/N/violations.csv` | Downloads the violations |
 | `GET /plans/ID/revisions/N/plan.json` | Downloads the file as it was uploaded |
 | `GET /plans/ID/revisions/N/mend` | Shows which cables to shorten, or why there's no mend |
+| `GET /plans/ID/revisions/N/mended.json` | Downloads the plan with those lengths, to upload as the next revision. With no mend, it gets 409 |
 
 ## A plan file
 

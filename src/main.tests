@@ -1,5 +1,6 @@
 // These tests run the real server on a simulated network, disk and clock.
 import csv
+import json
 import multipart
 import tasks
 import server/scenarios {
@@ -48,7 +49,7 @@ test "an unknown plan or revision gets a page that says so" {
   with_server(() => {
     first = upload("/plans", example).header("location")
     unknown = each("/plans/none/revisions/1", "{first}0", "{first}x")
-    reply = anonymous().get(unknown + each("", "/mend"))
+    reply = anonymous().get(unknown + each("", "/mend", "/mended.json"))
     expect reply.status() == 404 and reply.contains("<h1>Error 404</h1>")
   })
 }
@@ -165,8 +166,47 @@ test "minimums can rule out a mend, but don't change the violations" {
     page = anonymous().get("{address}/mend")
     expect page.status() == 200 and page.contains("There's no mend")
     expect rows_of(page.body, "stuck") == ["root → hub → d|1,001 ps"]
+    expect not page.contains("mended.json")
+
+    download = anonymous().get("{address}/mended.json")
+    expect download.status() == 409 and download.contains("even with every cable at its minimum")
     expect anonymous().get("{address}/violations.csv").body
       == anonymous().get("{plain}/violations.csv").body
+  })
+}
+
+test "the mended file is accepted as the next revision, unless it's too deep" {
+  with_server(() => {
+    tier_limit = each(1, 0)
+    first = upload("/plans", rig(tier_limit: tier_limit)).header("location")
+    report = anonymous().get(first).body
+    page = anonymous().get("{first}/mend")
+    expect page.contains("href=\"{first}/mended.json\"")
+    expect page.contains("will still be rejected") == (tier_limit == 0)
+
+    download = anonymous().get("{first}/mended.json")
+    expect download.header("content-disposition").starts_with("attachment")
+    expect stored_revisions() == 1
+
+    address = first.trim_suffix("/1")
+    expect upload(address, download.body).header("location") == "{address}/2"
+    second = anonymous().get("{address}/2")
+    expect second.contains(if tier_limit == 1 { "Accepted" } else { "Rejected" })
+    expect rows_of(second.body, "over-budget").is_empty()
+    expect rows_of(second.body, "too-deep").size == if tier_limit == 1 { 0 } else { 4 }
+    expect anonymous().get(first).body == report
+    expect anonymous().get("{first}/plan.json").body == rig(tier_limit: tier_limit)
+    expect anonymous().get("{address}/2/mend").contains("nothing to shorten")
+  })
+}
+
+test "with nothing to shorten, the mended file is the same plan" {
+  with_server(() => {
+    file = rig(budget_ps: each(1_300, Int.max_value()))
+    address = upload("/plans", file).header("location")
+    expect anonymous().get(address).contains("Accepted")
+    expect anonymous().get("{address}/mend").contains("nothing to shorten")
+    expect json.equals(anonymous().get("{address}/mended.json").body, file)
   })
 }
 

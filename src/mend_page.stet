@@ -1,4 +1,5 @@
 // The sections of a mend's page.
+import error
 import markup
 import ./mend { Mend, Stuck }
 import ./plan { Millimeters }
@@ -20,7 +21,7 @@ pub fn content(report: Report, mend: Mend) -> Html {
     """
 }
 
-pub const no_mend: Text =
+pub const no_mend: error.Sentence =
   "There's no mend, since some path is over the budget even with every cable at its minimum."
 
 fn depth_warning(report: Report) -> Html {

@@ -1,5 +1,6 @@
 // What each address does.
 import error
+import markup
 import multipart
 import server/http { Anyone, Request, Response }
 import server/rate
@@ -10,6 +11,7 @@ import ./layout
 import ./list_pages { Entry }
 import ./mend { Mend }
 import ./mend_page
+import ./mended_file
 import ./plan_file { Checked }
 import ./report_page
 import ./report_sheet
@@ -18,6 +20,9 @@ import ./state { Upload, database }
 // This has room for the most parts with the longest names, and keeps a file small enough for one
 // row.
 const max_upload_bytes = 1_000_000
+
+// An upload's limit includes the form around its file, which takes far less than this.
+const form_bytes = 10_000
 
 type Uploads {}
 Uploads is http.Limit { rate = rate.Rate { name: "uploads", n: 1_000, per: 1h } }
@@ -29,6 +34,7 @@ pub fn add_routes(edit router: http.Router<()>) {
   router.read("GET /plans/:id/revisions/:number/violations.csv", download_violations)
   router.read("GET /plans/:id/revisions/:number/plan.json", download_plan)
   router.read("GET /plans/:id/revisions/:number/mend", show_mend)
+  router.read("GET /plans/:id/revisions/:number/mended.json", download_mended)
   router.with(http.Options { max_body: max_upload_bytes }, uploads => {
     uploads.write("POST /plans", add_plan)
     uploads.write("POST /plans/:id/revisions", add_revision)
@@ -101,6 +107,13 @@ fn show_mend(_: Anyone, request: Request, id: Str, number: Int) -> Response {
   request.compute(() => {
     Checked { name, report } = check_stored(file)
     mend = Mend.of(report)
+    download: Html = match mend {
+      :lengths(_) => """
+        <a href="/plans/{id}/revisions/{number}/mended.json">Download the mended plan</a>
+        """
+      :impossible(_) => ""
+    }
+
     layout.respond(
       200,
       "Mend for {name}, revision {number}",
@@ -108,10 +121,25 @@ fn show_mend(_: Anyone, request: Request, id: Str, number: Int) -> Response {
         <nav>
         <a href="/plans/{id}/revisions/{number}">See the report</a>
         <a href="/plans/{id}">See all revisions, or add one</a>
+        {download}
         </nav>
         {mend_page.content(report, mend)}
         """,
     )
+  })
+}
+
+fn download_mended(_: Anyone, request: Request, id: Str, number: Int) -> Response {
+  file = stored_file(request, id, number)
+  request.compute(() => {
+    report = check_stored(file).report
+    :lengths(lengths) = Mend.of(report) else fail error.new(409, mend_page.no_mend)
+    room = max_upload_bytes - form_bytes
+    mended = mended_file.write(file, report.tree, lengths, room) catch _ {
+      panic("a stored file can be read")
+    }
+
+    http.download("plan revision {number} mended.json", mended.into_bytes())
   })
 }
 
