@@ -4,6 +4,7 @@ import csv
 import io
 import json
 import os
+import random
 import subprocess
 import time
 import urllib.error
@@ -72,7 +73,79 @@ def check(url, hubs, models):
     assert len({row["leaf"] for row in rows}) == leaves
     cables = min(hubs + 1, MAX_PARTS)
     assert {row["delay_ps"] for row in rows} == {str((hubs + cables) * 10**12)}
+
+    assert f"be mended: {leaves}<" in promptly(f"{report}/mend", 200)
+    promptly(f"{report}/mended.json", 409)
     return report.rsplit("/revisions/")[0]
+
+
+def promptly(url, expected_status):
+    """A mend has to come within two seconds."""
+    started = time.monotonic()
+    status, _, text = call(url)
+    assert status == expected_status and time.monotonic() - started < 2, url
+    return text
+
+
+def hub_tree(parent_of, length_of, budget, minimum=0, name=name, models=1):
+    """The most hubs, which take no time themselves. A millimeter of cable takes a picosecond."""
+    return {
+        "name": "Hubs",
+        "bus": {
+            "budget_ps": budget, "tier_limit": MAX_PARTS, "cable_ps_per_m": 1000,
+            "min_cable_mm": minimum,
+        },
+        "hub_models": [{"name": name(i), "ports": MAX_PARTS, "delay_ps": 0} for i in range(models)],
+        "parts": [
+            {
+                "name": name(i), "hub_model": name(0), "cable_mm": length_of(i),
+                "parent": name(parent_of(i)) if i else "root", "port": max(i, 1),
+            }
+            for i in reversed(range(MAX_PARTS))
+        ],
+    }
+
+
+def compact(plan):
+    return json.dumps(plan, separators=(",", ":"))
+
+
+def check_mend(plan):
+    """Uploads the mended file as the next revision, and returns the new lengths."""
+    status, report, page = upload(f"{URL}/plans", compact(plan))
+    assert status == 200 and "Rejected" in page, page
+    file = promptly(f"{report}/mended.json", 200)
+    mended = json.loads(file)
+    lengths = []
+    for was, part in zip(plan["parts"], mended["parts"]):
+        if part["cable_mm"] != was["cable_mm"]:
+            lengths.append(part["cable_mm"])
+            part["cable_mm"] = was["cable_mm"]
+    assert mended == plan
+    assert f"Cables to shorten: {len(lengths)}<" in promptly(f"{report}/mend", 200)
+    status, _, page = upload(report.removesuffix("/1"), file)
+    assert status == 200 and "Accepted" in page, page
+    return lengths
+
+
+def check_mends():
+    chain = hub_tree(lambda i: i - 1, lambda _: 1000, budget=1_750_000, minimum=500, name=str)
+    assert check_mend(chain) == [500] * 500
+
+    # Every cable changes, and the file is too large to indent.
+    full = hub_tree(lambda i: i - 1, lambda _: 10**9, budget=0, models=4_615)
+    assert len(compact(full)) > MAX_BODY - 2_000
+    assert check_mend(full) == [0] * MAX_PARTS
+
+    # On one path, the longest cables are the ones to cut.
+    lengths = random.Random(1).sample(range(10**9), MAX_PARTS)
+    uneven = hub_tree(lambda i: i - 1, lengths.__getitem__, budget=sum(sorted(lengths)[:700]))
+    assert check_mend(uneven) == [0] * 1300
+
+    # A comb has the most lists to join, and a star the most branches.
+    check_mend(hub_tree(lambda i: (i - 1) // 2 * 2, lengths.__getitem__, budget=10**10))
+    star = hub_tree(lambda _: 0, lambda i: 1000 if i else 1, budget=500)
+    assert check_mend(star) == [499] * (MAX_PARTS - 1)
 
 
 server = subprocess.Popen([os.environ["PROGRAM"]], stdout=subprocess.PIPE)
@@ -83,6 +156,7 @@ try:
     check(f"{plan}/revisions", hubs=MAX_PARTS, models=3_500)  # The longest path, and most models.
     assert call(plan)[2].count(", revision ") == 3
     assert call(URL)[2].count(", revision 3") == 1
+    check_mends()
 finally:
     server.terminate()
     server.wait(timeout=20)
