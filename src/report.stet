@@ -31,7 +31,7 @@ spec fn is_hub(tree: Tree, at: Int) -> Bool {
   tree.nodes.get(at) is some(node) and node.model is not none
 }
 
-spec fn is_leaf(tree: Tree, at: Int) -> Bool {
+pub spec fn is_leaf(tree: Tree, at: Int) -> Bool {
   tree.nodes.get(at) is some(end) and every node in tree.nodes { node.part.parent != end.part.name }
 }
 
@@ -40,12 +40,12 @@ spec fn cable_fs(tree: Tree, at: Int) -> Int {
   node.part.cable_mm * tree.bus.cable_ps_per_m
 }
 
-spec fn hub_fs(tree: Tree, at: Int) -> Int {
+pub spec fn hub_fs(tree: Tree, at: Int) -> Int {
   node = tree.nodes.get(at) else return 0
   if node.model is some(model) { model.delay_ps * 1_000 } else { 0 }
 }
 
-spec fn total_fs(tree: Tree, end: Int) -> Int {
+pub spec fn total_fs(tree: Tree, end: Int) -> Int {
   route_to(tree.nodes, end).sum(at => cable_fs(tree, at) + hub_fs(tree, at))
 }
 
@@ -158,7 +158,7 @@ proof fn leaves_are_worst(tree: Tree, at: Int) {
 }
 
 // A path is its parent's path, with one more cable and perhaps a hub. The root's position is -1.
-proof fn one_more_stop(tree: Tree, above: Int, at: Int) {
+pub proof fn one_more_stop(tree: Tree, above: Int, at: Int) {
   require 0 <= at < tree.nodes.size
   require if tree.nodes[at].upstream is some(parent) { above == parent } else { above == -1 }
   claim route_to(tree.nodes, at) == route_to(tree.nodes, above) + [at]
