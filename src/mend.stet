@@ -1,8 +1,10 @@
 // Finds the fewest cables to shorten, so that no path is over the budget.
+part mend_proofs
+
 import ./keeping { Cable }
-import ./plan { Millimeters }
-import ./report { Path, Report }
-import ./timing
+import ./plan { Bus, Millimeters, Part }
+import ./report { Path, Report, is_leaf, total_fs }
+import ./timing { above_of, allows, is_in_time, is_slowest_through, passes, path_fs }
 import ./tree { Tree }
 
 // A path that's over the budget even with every cable at its minimum.
@@ -12,52 +14,167 @@ pub type Mend =
   | lengths(List<Millimeters>)  // There's one for each of the tree's nodes, changed or not.
   | impossible(List<Stuck>)
 
+// The lengths that a mend may give a part's cable. This doesn't share `Part.shortest_mm`.
+pub spec fn may_be(part: Part, bus: Bus, mm: Int) -> Bool {
+  if part.min_cable_mm is some(some(own)) { return own <= mm <= part.cable_mm }
+  mm == part.cable_mm or bus.min_cable_mm <= mm < part.cable_mm
+}
+
+// No cable is longer than it was or below its minimum, and no part is over the budget.
+pub spec fn is_mend(tree: Tree, lengths: [Millimeters]) -> Bool {
+  lengths.size == tree.nodes.size and every at, node in tree.nodes {
+    may_be(node.part, tree.bus, lengths[at]) and is_in_time(tree, lengths, at)
+  }
+}
+
+spec fn is_changed(tree: Tree, lengths: [Millimeters], at: Int) -> Bool {
+  tree.nodes.get(at) is some(node) and lengths.get(at) != node.part.cable_mm
+}
+
+spec fn changes(tree: Tree, lengths: [Millimeters]) -> Int {
+  range_list(0, tree.nodes.size).count(at => is_changed(tree, lengths, at))
+}
+
+spec fn is_fewest(tree: Tree, lengths: [Millimeters]) -> Bool {
+  every other: List<Millimeters> {
+    if is_mend(tree, other) { changes(tree, lengths) <= changes(tree, other) }
+  }
+}
+
+// If this cable was changed, then any more of it would put some path over the budget.
+spec fn is_tight(tree: Tree, lengths: [Millimeters], at: Int) -> Bool {
+  every mm: Millimeters {
+    if is_changed(tree, lengths, at) and lengths.get(at) is some(given) and mm > given {
+      not allows(tree, lengths, at, mm)
+    }
+  }
+}
+
+// They're just the leaves' paths that are over at the minimums, each with the delay that it has
+// then.
+spec fn are_stuck(report: Report, stuck: [Stuck]) -> Bool {
+  shortest = shortest_lengths(report.tree)
+  stuck.map(each => each.path) == report.paths.filter(path => {
+    is_leaf(report.tree, path.end) and not is_in_time(report.tree, shortest, path.end)
+  })
+    and every each in stuck {
+      (each.least_ps - 1) * 1_000
+        < path_fs(report.tree, shortest, each.path.end)
+        <= each.least_ps * 1_000
+    }
+}
+
 pub fn Mend.of(report: Report) -> Mend {
+  claim if result is :lengths(lengths) {
+    is_mend(report.tree, lengths)
+      and is_fewest(report.tree, lengths)
+      and every at in 0..lengths.size { is_tight(report.tree, lengths, at) }
+  }
+
+  claim if result is :impossible(stuck) {
+    stuck.size > 0
+      and are_stuck(report, stuck)
+      and every other: List<Millimeters> { not is_mend(report.tree, other) }
+  }
+
+  claim never panics
+
   tree = report.tree
-  if report.over_budget.is_empty() { return :lengths(timing.present_lengths(tree)) }
+  if report.over_budget.is_empty() {
+    proof needs_no_change(report)
+    return :lengths(timing.present_lengths(tree))
+  }
 
   stuck = stuck_paths(report)
-  if not stuck.is_empty() { return :impossible(stuck) }
+  if not stuck.is_empty() {
+    proof minimums_are_fastest(tree, stuck[0].path.end)
+    return :impossible(stuck)
+  }
+
+  proof none_is_stuck(report)
+  prove tree.bus.budget_ps * 1_000 <= timing.max_path_fs by {
+    timing.agrees_with_report(tree, report.over_budget[0].end)
+    prove timing.delays_fs(tree, timing.present_lengths(tree))[report.over_budget[0].end]
+      <= timing.max_path_fs
+  }
+
   :lengths(given_back(tree, fewest_cuts(tree)))
 }
 
 fn shortest_lengths(tree: Tree) -> List<Millimeters> {
+  claim result.size == tree.nodes.size
+  claim every at, node in tree.nodes {
+    every mm: Millimeters {
+      may_be(node.part, tree.bus, mm) == (result[at] <= mm <= node.part.cable_mm)
+    } and result[at] <= node.part.cable_mm
+  }
+
+  claim never panics
+
   tree.nodes.map(node => node.part.shortest_mm(tree.bus))
 }
 
 fn stuck_paths(report: Report) -> List<Stuck> {
-  least_fs = timing.delays_fs(report.tree, shortest_lengths(report.tree))
-  report.over_budget
-    .map(path => Stuck { path, least_ps: least_fs[path.end].ceil_div(1_000) })
-    .filter(each => each.least_ps > report.tree.bus.budget_ps)
+  claim are_stuck(report, result)
+  claim never panics
+
+  tree = report.tree
+  shortest = shortest_lengths(tree)
+  least_ps = timing.delays_fs(tree, shortest).map(delay_fs => delay_fs.ceil_div(1_000))
+  over = report.over_budget.filter(path => least_ps[path.end] > tree.bus.budget_ps)
+  prove over == report.over_budget.filter(path => not is_in_time(tree, shortest, path.end))
+  proof was_over_already(report, shortest)
+  stuck = over.map(path => Stuck { path, least_ps: least_ps[path.end] })
+  prove stuck.map(each => each.path) == over
+  stuck
 }
 
 // Takes as few cables as possible all the way down to their minimums.
 fn fewest_cuts(tree: Tree) -> List<Millimeters> {
+  proved require is_mend(tree, shortest_lengths(tree))
+    and tree.bus.budget_ps * 1_000 <= timing.max_path_fs
+  claim is_mend(tree, result) and is_fewest(tree, result)
+  claim never panics
+
   shortest = shortest_lengths(tree)
   slowest = timing.slowest_through(tree, shortest)
-  kept = keeping.choose(List.filled_by(tree.nodes.size, at => Cable {
+  cables = List.filled_by(tree.nodes.size, at => Cable {
     upstream: tree.nodes[at].upstream,
     extra_fs: (tree.nodes[at].part.cable_mm - shortest[at]) * tree.bus.cable_ps_per_m,
     spare_fs: tree.bus.budget_ps * 1_000 - slowest[at],
-  }))
-
-  List.filled_by(tree.nodes.size, at => if kept[at] {
-    tree.nodes[at].part.cable_mm
-  } else {
-    shortest[at]
   })
+
+  prove stand_for(cables, tree, shortest)
+  proof cables_are_sound(tree, shortest, cables)
+  kept = keeping.choose(cables)
+  cuts = List.filled_by(tree.nodes.size, at => {
+    if kept[at] { tree.nodes[at].part.cable_mm } else { shortest[at] }
+  })
+
+  proof most_kept_is_fewest_cut(tree, shortest, cables, kept, cuts)
+  cuts
 }
 
 // Lets each cable that was cut, in turn, be as long as it may.
 fn given_back(tree: Tree, cuts: [Millimeters]) -> List<Millimeters> {
+  proved require is_mend(tree, cuts)
+  claim is_mend(tree, result) and changes(tree, result) <= changes(tree, cuts)
+  claim every at in 0..result.size { is_tight(tree, result, at) }
+  claim never panics
+
   var lengths = copy cuts
   for at, node in tree.nodes {
+    invariant is_mend(tree, lengths) and changes(tree, lengths) <= changes(tree, cuts)
+    invariant every done in 0..at { is_tight(tree, lengths, done) }
+
     if lengths[at] == node.part.cable_mm { continue }
 
     slowest_fs = timing.slowest_through(tree, lengths)[at]
+    proof timing.slowest_path_decides(tree, lengths, at, slowest_fs)
+    prove slowest_fs <= tree.bus.budget_ps * 1_000
     longest_mm = timing.longest_mm(tree.bus, lengths[at], slowest_fs)
       else panic("the cuts leave no path over the budget")
+    proof lengthening(tree, lengths, at, longest_mm, min(longest_mm, node.part.cable_mm))
     lengths[at] = min(longest_mm, node.part.cable_mm)
   }
 

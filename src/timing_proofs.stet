@@ -79,3 +79,38 @@ proof fn falls_along_routes(tree: Tree, values: [Int], at: Int, end: Int) {
 
   if end != at { falls_along_routes(tree, values, at, above_of(tree, end)) }
 }
+
+pub proof fn shorter_is_faster(
+  tree: Tree,
+  shorter: [Millimeters],
+  longer: [Millimeters],
+  end: Int,
+) {
+  require shorter.size == longer.size == tree.nodes.size and -1 <= end < tree.nodes.size
+  require every at, mm in shorter { mm <= longer[at] }
+  claim path_fs(tree, shorter, end) <= path_fs(tree, longer, end)
+  decreases end + 1
+
+  if end >= 0 {
+    one_more_cable(tree, shorter, end)
+    one_more_cable(tree, longer, end)
+    shorter_is_faster(tree, shorter, longer, above_of(tree, end))
+  }
+}
+
+// If no path to a leaf is over the budget, then no part on the way is.
+pub proof fn leaves_are_slowest(tree: Tree, lengths: [Millimeters], at: Int) {
+  require 0 <= at < tree.nodes.size == lengths.size
+  require every end in 0..tree.nodes.size {
+    if report.is_leaf(tree, end) { is_in_time(tree, lengths, end) }
+  }
+
+  claim is_in_time(tree, lengths, at)
+  decreases tree.nodes.size - at
+
+  if tree.nodes.find_where(node => node.part.parent == tree.nodes[at].part.name) is some(child) {
+    prove above_of(tree, child) == at
+    one_more_cable(tree, lengths, child)
+    leaves_are_slowest(tree, lengths, child)
+  }
+}
