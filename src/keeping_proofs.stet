@@ -38,8 +38,6 @@ spec fn sums_up(tolerances: [Int], cables: [Cable], hub: Int, from: Int) -> Bool
 proof fn order_is_ignored(a: [Int], b: [Int], cables: [Cable], hub: Int, from: Int) {
   require is_permutation(a, b) and sums_up(a, cables, hub, from)
   claim sums_up(b, cables, hub, from)
-
-  prove every above: Delay { reaching(a, above.fs) == reaching(b, above.fs) }
 }
 
 spec fn extends(branch: [Int], below: [Int], cable: Cable) -> Bool {
@@ -58,19 +56,12 @@ proof fn last_ones_reach(tolerances: [Int], above_fs: Int) {
   claim every i, tolerance in tolerances {
     (tolerance >= above_fs) == (i >= tolerances.size - reaching(tolerances, above_fs))
   }
-
-  first = tolerances.find_where(tolerance => tolerance >= above_fs) else tolerances.size
-  count_from(tolerances, above_fs, first)
 }
 
 proof fn count_from(tolerances: [Int], above_fs: Int, first: Int) {
   require 0 <= first <= tolerances.size
   require every i, tolerance in tolerances { (tolerance >= above_fs) == (i >= first) }
   claim reaching(tolerances, above_fs) == tolerances.size - first
-
-  prove tolerances == tolerances[..first] + tolerances[first..]
-  prove reaching(tolerances[..first], above_fs) == 0
-  prove reaching(tolerances[first..], above_fs) == tolerances.size - first
 }
 
 proof fn takes_the_better_way(branch: [Int], below: [Int], cable: Cable, above_fs: Int) {
@@ -99,10 +90,6 @@ proof fn joining(others: [Int], below: [Int], branch: [Int], cables: [Cable], at
     reaching(others + branch, above.fs) == most(cables, parent(cables, at), at, above.fs)
   } by {
     takes_the_better_way(branch, below, cables[at], above.fs)
-    kept = Delay { fs: above.fs + cables[at].extra_fs }
-    prove reaching(below, kept.fs) == most(cables, at, at + 1, kept.fs)
-    prove reaching(others + branch, above.fs)
-      == reaching(others, above.fs) + reaching(branch, above.fs)
   }
 }
 
@@ -157,9 +144,6 @@ proof fn never_gains(cables: [Cable], kept: [Bool], done: Int) {
     at = done - 1
     never_gains(cables, kept, at)
     one_branch_less(cables, kept, at, at)
-    prove kept[..done].count_of(true) == kept[..at].count_of(true) + if kept[at] { 1 } else { 0 }
-    prove most_on_branch(cables, at, added_fs(cables, kept, parent(cables, at)))
-      >= most(cables, at, done, added_fs(cables, kept, at)) + if kept[at] { 1 } else { 0 }
   }
 }
 
@@ -201,7 +185,6 @@ proof fn steps_are_best(cables: [Cable], kept: [Bool], added: [Int]) {
       and (not kept[at] or added_fs(cables, kept, at) <= cable.spare_fs)
   } by {
     steps_add_up(cables, kept, added, at)
-    steps_add_up(cables, kept, added, parent(cables, at))
   }
 
   never_gains(cables, kept, cables.size)

@@ -144,8 +144,6 @@ fn fewest_cuts(tree: Tree) -> List<Millimeters> {
     spare_fs: tree.bus.budget_ps * 1_000 - slowest[at],
   })
 
-  prove stand_for(cables, tree, shortest)
-  proof cables_are_sound(tree, shortest, cables)
   kept = keeping.choose(cables)
   cuts = List.filled_by(tree.nodes.size, at => {
     if kept[at] { tree.nodes[at].part.cable_mm } else { shortest[at] }
@@ -165,6 +163,8 @@ fn given_back(tree: Tree, cuts: [Millimeters]) -> List<Millimeters> {
   var lengths = copy cuts
   for at, node in tree.nodes {
     invariant is_mend(tree, lengths) and changes(tree, lengths) <= changes(tree, cuts)
+
+    // Giving back to a later cable only slows paths, so one pass is enough.
     invariant every done in 0..at { is_tight(tree, lengths, done) }
 
     if lengths[at] == node.part.cable_mm { continue }

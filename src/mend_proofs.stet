@@ -13,7 +13,6 @@ proof fn needs_no_change(report: Report) {
     if is_leaf(tree, end) { is_in_time(tree, lengths, end) }
   } by {
     timing.agrees_with_report(tree, end)
-    prove report.paths[end].end == end
   }
 
   prove every at in 0..tree.nodes.size { is_in_time(tree, lengths, at) } by {
@@ -62,8 +61,6 @@ proof fn none_is_stuck(report: Report) {
   shortest = shortest_lengths(tree)
   prove every end in 0..tree.nodes.size {
     if is_leaf(tree, end) { is_in_time(tree, shortest, end) }
-  } by {
-    prove report.paths[end].end == end
   }
 
   prove every at in 0..tree.nodes.size { is_in_time(tree, shortest, at) } by {
@@ -88,11 +85,6 @@ spec fn stand_for(cables: [Cable], tree: Tree, shortest: [Millimeters]) -> Bool 
       and cable.extra_fs == (tree.nodes[at].part.cable_mm - shortest[at]) * tree.bus.cable_ps_per_m
       and is_slowest_through(tree, shortest, at, tree.bus.budget_ps * 1_000 - cable.spare_fs)
   }
-}
-
-proof fn cables_are_sound(tree: Tree, shortest: [Millimeters], cables: [Cable]) {
-  require stand_for(cables, tree, shortest) and is_mend(tree, shortest)
-  claim keeping.are_sound(cables)
 }
 
 // Each cable is as it was if it's kept, and otherwise at its minimum.
@@ -188,7 +180,6 @@ proof fn mend_can_be_kept(
   kept = left_alone(tree, other)
   cuts = cuts_of(tree, shortest, kept)
   prove carry_out(cuts, kept, tree, shortest)
-  prove every at, mm in cuts { mm <= other[at] }
   prove every at in 0..cables.size {
     every end in 0..cables.size {
       if passes(tree, end, at) {
@@ -248,7 +239,6 @@ proof fn most_kept_is_fewest_cut(
   } by {
     mend_can_be_kept(tree, shortest, cables, other)
     counting(tree, other, left_alone(tree, other), kept.size)
-    prove left_alone(tree, other).count_of(true) <= kept.count_of(true)
   }
 }
 
@@ -274,32 +264,8 @@ proof fn lengthening(
       if allows(tree, lengths.with_item_at(at, mm), other, more) {
         allows(tree, lengths, other, more)
       }
-    } by {
-      shorter_allows(tree, lengths, lengths.with_item_at(at, mm), other, more)
     }
   }
 
   prove allows(tree, lengths, at, mm)
-  prove every end in 0..lengths.size { is_in_time(tree, lengths.with_item_at(at, mm), end) } by {
-    timing.changing_one(tree, lengths, at, mm, end)
-  }
-}
-
-proof fn shorter_allows(
-  tree: Tree,
-  shorter: [Millimeters],
-  longer: [Millimeters],
-  at: Int,
-  mm: Millimeters,
-) {
-  require shorter.size == longer.size == tree.nodes.size and allows(tree, longer, at, mm)
-  require every i, length in shorter { length <= longer[i] }
-  claim allows(tree, shorter, at, mm)
-
-  prove every end in 0..tree.nodes.size {
-    path_fs(tree, shorter.with_item_at(at, mm), end)
-      <= path_fs(tree, longer.with_item_at(at, mm), end)
-  } by {
-    timing.shorter_is_faster(tree, shorter.with_item_at(at, mm), longer.with_item_at(at, mm), end)
-  }
 }

@@ -158,7 +158,7 @@ proof fn leaves_are_worst(tree: Tree, at: Int) {
 }
 
 // A path is its parent's path, with one more cable and perhaps a hub. The root's position is -1.
-pub proof fn one_more_stop(tree: Tree, above: Int, at: Int) {
+proof fn one_more_stop(tree: Tree, above: Int, at: Int) {
   require 0 <= at < tree.nodes.size
   require if tree.nodes[at].upstream is some(parent) { above == parent } else { above == -1 }
   claim route_to(tree.nodes, at) == route_to(tree.nodes, above) + [at]

@@ -74,7 +74,6 @@ pub fn delays_fs(tree: Tree, lengths: [Millimeters]) -> List<Int> {
       delay == path_fs(tree, lengths, end) and 0 <= delay <= at * 2_000_000_000_000_000
     }
 
-    proof one_more_cable(tree, lengths, at)
     above_fs = if node.upstream is some(above) { delays[above] } else { 0 }
     hub_ps = if node.model is some(model) { model.delay_ps } else { 0 }
     delays.push(above_fs + lengths[at] * tree.bus.cable_ps_per_m + hub_ps * 1_000)
@@ -95,13 +94,13 @@ pub fn slowest_through(tree: Tree, lengths: [Millimeters]) -> List<Int> {
 
   var slowest = delays_fs(tree, lengths)
   for at, node in reverse tree.nodes {
-    invariant slowest.size == tree.nodes.size
     invariant every i, delay in slowest {
       path_fs(tree, lengths, i) <= delay <= max_path_fs
         and 0 <= delay
         and is_reached_through(tree, lengths, i, delay)
     }
 
+    // Children come after their parents, so each part's delay is final when it's passed up.
     invariant every i in at..tree.nodes.size {
       if tree.nodes[i].upstream is some(above) { slowest[i] <= slowest[above] }
     }

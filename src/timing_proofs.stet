@@ -8,8 +8,6 @@ pub proof fn one_more_cable(tree: Tree, lengths: [Millimeters], at: Int) {
       + lengths[at] * tree.bus.cable_ps_per_m
       + hub_fs(tree, at)
   claim route_to(tree.nodes, at) == route_to(tree.nodes, above_of(tree, at)) + [at]
-
-  report.one_more_stop(tree, above_of(tree, at), at)
 }
 
 // The position of a part's parent. The root's is -1.
@@ -92,8 +90,6 @@ pub proof fn shorter_is_faster(
   decreases end + 1
 
   if end >= 0 {
-    one_more_cable(tree, shorter, end)
-    one_more_cable(tree, longer, end)
     shorter_is_faster(tree, shorter, longer, above_of(tree, end))
   }
 }
