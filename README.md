@@ -81,6 +81,20 @@ takes a few hundred MB, even past a lower limit, and requests can fail meanwhile
 - The cable or hub that's blamed for a delay is on that path, nothing on it is slower, and nothing
   nearer the root is as slow. The hub that's blamed for a depth is the path's first past the limit.
 
+**Proved, from a report to its margin and mend:**
+
+- The margin is the budget less the slowest path's delay.
+- Every path through a cable is within the budget at its longest length, and at no greater length
+  that a file may give. It's "none" only if 0 mm is too long.
+- A mend leaves no path over the budget, lengthens no cable and takes none below its minimum.
+- No mend could change fewer cables, and no changed cable could be 1 mm longer.
+- There's no mend only if no lengths would do. The paths that are then listed are exactly those over
+  the budget at the minimums, each with the least delay that it can have.
+- No plan makes the search for a mend panic.
+
+That `mended.json` is the same plan with just those lengths changed is checked on every call, by
+reading it back.
+
 **Proved for every route that saves,** including any that's added later:
 
 - No stored revision or file is changed or removed.
@@ -102,6 +116,10 @@ and don't look at rows that an earlier one saved.
 - That the file that's stored is the one that was sent, and that each address shows its own revision.
 - Writing a report into the page, the CSV and the lists, and the order of its paths. The cells are
   compared with a separate model (src/model.tests) on plans that are drawn at random.
+- Writing the margin, the longest lengths and the mend into their pages, with the warning about
+  depth. These are compared with the same model.
+- That a mended file can be written and fits in an upload, that a revision's mend stays the same,
+  and that the largest plans are mended within two seconds.
 - That files which were once taken stay readable, with the same report. src/plan_file.tests holds
   the odd ones, and a change to the format has to keep them passing.
 - That a good upload is stored under its own number, and that none is lost, even with crashes, disk
