@@ -1,5 +1,5 @@
 import ./model { PartCount }
-import ./samples { rig }
+import ./samples { desk, rig }
 import ./scraping { rows_of }
 
 fn page_for(file: Str) -> Text {
@@ -17,15 +17,7 @@ test "the page lists the changed cables under their headings" {
 }
 
 test "the margin after a mend is what's left by whole millimeters" {
-  page = page_for(
-    [
-      `{"name": "Desk", "bus": {"budget_ps": 70000, "tier_limit": 2, "cable_ps_per_m": 5200},`,
-      `"hub_models": [{"name": "H4", "ports": 4, "delay_ps": 20000}], "parts": [`,
-      `{"name": "desk", "hub_model": "H4", "parent": "root", "cable_mm": 1000, "min_cable_mm": 1000},`,
-      `{"name": "camera", "parent": "desk", "cable_mm": 9001}]}`,
-    ].join("")
-  )
-
+  page = page_for(desk)
   expect rows_of(page, "changes") == ["camera|desk|9,001 mm|8,615 mm"]
   expect page.contains("The margin after the mend is <b>2 ps</b>")
 }

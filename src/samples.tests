@@ -3,6 +3,14 @@ import ./plan { Bus, HubModel, Millimeters, Name, Part, Plan, Positive }
 
 pub const example: Str = embed "../examples/test-bench.json"
 
+// A camera on a hub, whose own cable can't be shortened. The path takes 72,005.2 ps.
+pub const desk: Text = [
+  `{"name": "Desk", "bus": {"budget_ps": 70000, "tier_limit": 2, "cable_ps_per_m": 5200},`,
+  `"hub_models": [{"name": "H4", "ports": 4, "delay_ps": 20000}], "parts": [`,
+  `{"name": "desk", "hub_model": "H4", "parent": "root", "cable_mm": 1000, "min_cable_mm": 1000},`,
+  `{"name": "camera", "parent": "desk", "cable_mm": 9001}]}`,
+].join("")
+
 // A hub with four devices, where a millimeter of cable takes a picosecond. Its paths take 1,100,
 // 1,150, 1,200 and 1,300 ps. `minimums` gives the bus or a part a min_cable_mm, as it's to be
 // written.

@@ -1,4 +1,4 @@
-import ./samples { device, example, hub, plan_of, rig }
+import ./samples { desk, device, example, hub, plan_of, rig }
 
 fn tree_of(file: Str) -> Tree { Tree.of(plan.parse(file)) }
 
@@ -29,6 +29,7 @@ test "the largest budget has an exact margin, and allows the longest cable that 
 }
 
 test "a fraction of a picosecond or a millimeter is never counted as room" {
+  expect headroom(tree_of(desk)) == "-2006 ps: 614 8615"
   expect headroom(tree_of(example)) == "-3360 ps: 353 8615 8615 1353 4884 none 2853 2853"
   bus = Bus { budget_ps: 15, tier_limit: 1, cable_ps_per_m: 1 }
   tree = Tree.of(plan_of([hub("a", "root", cable_mm: 0), device("x", "a", cable_mm: 5_001)], bus))
