@@ -22,6 +22,9 @@ None.
     only by shorter cables.
 12. No mend could change fewer cables, and I'm told that there's none only when there's none.
 13. At the longest length shown for a cable, every path through it is within the budget.
+14. Every length that a mend changes is a multiple of my plan's step.
+15. A plan that gives no step, including one already stored, gets the same mend as before there were
+    steps.
 
 ## Other rules
 
@@ -57,13 +60,19 @@ None.
   gets a 422 that says which part.
 - A part with no minimum has the bus's, which is 0 if it's left out. If its cable is already shorter
   than that, it can't be shortened. Minimums never change a verdict or the violations.
+- The bus's step is a whole number from 1 to 1,000,000,000, and is 1 if it's left out. Anything else,
+  including `null`, gets 422. Only the mend uses it, and its page gives any step that's over 1.
+- Zero is a multiple of any step. A cable that a mend doesn't change needn't be a multiple.
+- The shortest that a mend may make a cable is the first multiple of the step that's at least its
+  minimum. If that's no shorter than the cable, it can't be shortened. So a step can make a mend
+  change more cables, or leave a plan with none: rule 12 counts only mends that keep rule 14.
 - The margin is the budget less the slowest path's delay, once that's rounded up.
-- A cable's longest length supposes that all others stay as they are. It ignores minimums, stops at
-  1,000 km, and is "none" if even 0 mm is too long.
-- A revision always gets the same mend. No cable that it changes could be 1 mm longer. Where changed
-  cables share a path, the one nearer the root keeps as much as it can.
-- With no mend, the page lists just the paths that are over the budget with every cable at its
-  minimum, and `mended.json` gets 409.
+- A cable's longest length supposes that all others stay as they are. It ignores minimums and the
+  step, stops at 1,000 km, and is "none" if even 0 mm is too long.
+- A revision always gets the same mend. No cable that it changes could be one step longer. Where
+  changed cables share a path, the one nearer the root keeps as much as it can.
+- With no mend, the page lists just the paths that are over the budget with every cable as short as
+  its minimum and the step allow, and `mended.json` gets 409.
 - A mend ignores depth. For a plan that's too deep, its page warns that it will still be rejected.
 - `mended.json` has just the fields of the uploaded file, in their order. It's indented, unless that
   would leave it too large to upload.
