@@ -1,3 +1,5 @@
+import codec
+import sha256
 import ./model { Drawn, PartCount }
 import ./samples { example, rig }
 
@@ -73,4 +75,15 @@ test "a mend clears every path, keeps to the minimums, and cuts no more than it 
     expect (changes is none) == not drawn.at_minimums().over_budget().is_empty()
     if changes is some(found) { drawn.expect_mended_by(found) }
   }
+}
+
+// Many plans have several mends that are equally good, and no claim says which of them is given.
+// This digest was taken before there were steps, so don't edit it to make the test pass.
+test "a plan with no step gets the mend that it always has" {
+  outlines = List.filled_by(400, seed => {
+    outline(model.draw_with_minimums(seed, 1 + seed % 40).file())
+  })
+
+  expect codec.hex(sha256.sha256(outlines.join("\n")))
+    == "d49d40ced2a5b6061121e991dd1346254377cfc778bf6a80d43a35354cb2446d"
 }
