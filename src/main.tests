@@ -7,7 +7,7 @@ import server/scenarios {
   Reply, TestClient, anonymous, kill, power_loss, set_disk_fault, start, wait,
 }
 import ./model { Drawn, PartCount }
-import ./samples { example, rig }
+import ./samples { example, rig, with_step }
 import ./scraping { attribute, raw_rows, rows_of }
 
 with scenarios
@@ -88,6 +88,35 @@ test "a minimum that doesn't fit its cable is refused with the part's name, and 
 
     expect stored_revisions() == 0
     expect upload("/plans", rig([("hub", "500")])).status() == 303
+  })
+}
+
+test "a step that's out of range or isn't a whole number is refused, and isn't stored" {
+  with_server(() => {
+    for step in ["0", "-1", "2.5", "null", "1000000001"] {
+      reply = upload("/plans", with_step(rig(), step))
+      expect reply.status() == 422 and reply.contains("cable_step_mm")
+    }
+
+    expect stored_revisions() == 0
+    expect upload("/plans", with_step(rig(), "1000000000")).status() == 303
+  })
+}
+
+test "a step changes nothing in the report, the CSV or the lists" {
+  with_server(() => {
+    file = rig([("bus", "250")], tier_limit: 0)
+    plain = upload("/plans", file).header("location").trim_suffix("/revisions/1")
+    stepped = upload("/plans", with_step(file, each("150", "1000000000")))
+      .header("location")
+      .trim_suffix("/revisions/1")
+    for path in ["", "/revisions/1", "/revisions/1/violations.csv"] {
+      expect anonymous().get("{stepped}{path}").body.replace(stepped, plain)
+        == anonymous().get("{plain}{path}").body
+    }
+
+    rows = listed(anonymous().get("/"))
+    expect rows[0].replace(stepped, plain) == rows[1]
   })
 }
 

@@ -8,6 +8,7 @@ pub const max_parts = 2_000
 pub const max_cable_mm = 1_000_000_000
 
 pub type Millimeters = Int where 0 <= it <= max_cable_mm
+pub type StepMillimeters = Int where 1 <= it <= max_cable_mm
 pub type PicosecondsPerMeter = Int where 1 <= it <= 1_000_000
 pub type HubPicoseconds = Int where 0 <= it <= 1_000_000_000_000
 pub type NonNegative = Int where it >= 0
@@ -24,7 +25,8 @@ pub data Bus {
   budget_ps: NonNegative,
   tier_limit: NonNegative,
   cable_ps_per_m: PicosecondsPerMeter,
-  min_cable_mm: Millimeters = 0,  // For each part that gives none.
+  min_cable_mm: Millimeters = 0,       // For each part that gives none.
+  cable_step_mm: StepMillimeters = 1,  // A mend's new lengths are multiples of this.
 }
 
 pub data HubModel { name: Name, ports: Positive, delay_ps: HubPicoseconds }

@@ -1,4 +1,4 @@
-import ./samples { example, rig }
+import ./samples { example, rig, with_step }
 
 fn complaint(file: Str) -> Text {
   _ = parse(file) catch e { return e.message }
@@ -71,4 +71,13 @@ test "a bad minimum is refused by its position, if the part's name can't be read
 test "the bus's minimum has to be in a cable's range" {
   minimum = each("-1", "1000000001", "2.5", "null")
   expect complaint(rig([("bus", minimum)])).starts_with(`Line 2: "bus.min_cable_mm"`)
+}
+
+test "the bus's step is 1 unless it's given, and has to be a whole number up to 1,000 km" {
+  expect parse(rig()).bus.cable_step_mm == 1
+  good = each(1, 100, 1_000_000_000)
+  expect parse(with_step(rig(), "{good}")).bus.cable_step_mm == good
+
+  bad = each("0", "-0", "-1", "2.5", "1e2", "null", `"100"`, "1000000001")
+  expect complaint(with_step(rig(), bad)).starts_with(`Line 2: "bus.cable_step_mm"`)
 }

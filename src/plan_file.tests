@@ -57,6 +57,7 @@ test "every spelling of a plan that has been taken gives the same report" {
     desk_with(`"name": "Desk",`, "").replace("}]}", `}], "name": "Desk"}`),
     desk_with(`20000}`, `20000}, {"delay_ps": 0, "ports": 1, "name": "unused"}`),
     desk_with(`5200`, `5200, "min_cable_mm": ` + each("0", "1000000000")),
+    desk_with(`5200`, `5200, "cable_step_mm": ` + each("1", "100", "1000000000")),
     desk_with(`9001`, `9001, "min_cable_mm": ` + each("0", "-0", "9001")),
     desk_with("H4", each("desk", "root")),
   )

@@ -36,6 +36,12 @@ pub fn rig(minimums: [(Str, Str)] = [], budget_ps: Int = 1_000, tier_limit: Int 
   file
 }
 
+// The same plan with a cable_step_mm, as it's to be written.
+pub fn with_step(file: Str, step: Str) -> Text {
+  expect file.contains(`"budget_ps"`)
+  file.replace(`"budget_ps"`, "\"cable_step_mm\": {step}, \"budget_ps\"")
+}
+
 // A hub of the model "H", which has two ports and takes 10 ps.
 pub fn hub(name: Name, parent: Name, port: Positive = 1, cable_mm: Millimeters = 1) -> Part {
   Part { name, hub_model: "H", parent, port, cable_mm }
