@@ -1,4 +1,6 @@
 // Finds the fewest cables to shorten, so that no path is over the budget.
+//
+// Here a cable is "at its minimum" when it's as short as its minimum and the bus's step allow.
 part mend_proofs
 
 import ./keeping { Cable }
@@ -16,11 +18,14 @@ pub type Mend =
 
 // The lengths that a mend may give a part's cable. This doesn't share `Part.shortest_mm`.
 pub spec fn may_be(part: Part, bus: Bus, mm: Int) -> Bool {
-  if part.min_cable_mm is some(some(own)) { return own <= mm <= part.cable_mm }
-  mm == part.cable_mm or bus.min_cable_mm <= mm < part.cable_mm
+  if mm == part.cable_mm { return true }
+  if mm % bus.cable_step_mm != 0 { return false }
+  if part.min_cable_mm is some(some(own)) { return own <= mm < part.cable_mm }
+  bus.min_cable_mm <= mm < part.cable_mm
 }
 
-// No cable is longer than it was or below its minimum, and no part is over the budget.
+// Each cable is as it was, or is a shorter multiple of the step that isn't below its minimum. No
+// part is over the budget.
 pub spec fn is_mend(tree: Tree, lengths: [Millimeters]) -> Bool {
   lengths.size == tree.nodes.size and every at, node in tree.nodes {
     may_be(node.part, tree.bus, lengths[at]) and is_in_time(tree, lengths, at)
@@ -41,10 +46,12 @@ spec fn is_fewest(tree: Tree, lengths: [Millimeters]) -> Bool {
   }
 }
 
-// If this cable was changed, then any more of it would put some path over the budget.
+// If this cable was changed, then another step of it, or more, would put some path over the budget.
 spec fn is_tight(tree: Tree, lengths: [Millimeters], at: Int) -> Bool {
   every mm: Millimeters {
-    if is_changed(tree, lengths, at) and lengths.get(at) is some(given) and mm > given {
+    if is_changed(tree, lengths, at)
+        and lengths.get(at) is some(given)
+        and mm >= given + tree.bus.cable_step_mm {
       not allows(tree, lengths, at, mm)
     }
   }
@@ -104,9 +111,9 @@ pub fn Mend.of(report: Report) -> Mend {
 fn shortest_lengths(tree: Tree) -> List<Millimeters> {
   claim result.size == tree.nodes.size
   claim every at, node in tree.nodes {
-    every mm: Millimeters {
-      may_be(node.part, tree.bus, mm) == (result[at] <= mm <= node.part.cable_mm)
-    } and result[at] <= node.part.cable_mm
+    may_be(node.part, tree.bus, result[at]) and every mm: Millimeters {
+      if may_be(node.part, tree.bus, mm) { result[at] <= mm }
+    }
   }
 
   claim never panics
@@ -153,7 +160,7 @@ fn fewest_cuts(tree: Tree) -> List<Millimeters> {
   cuts
 }
 
-// Lets each cable that was cut, in turn, be as long as it may.
+// Lets each cable that was cut, in turn, be as long as it may in whole steps.
 fn given_back(tree: Tree, cuts: [Millimeters]) -> List<Millimeters> {
   proved require is_mend(tree, cuts)
   claim is_mend(tree, result) and changes(tree, result) <= changes(tree, cuts)
@@ -174,8 +181,9 @@ fn given_back(tree: Tree, cuts: [Millimeters]) -> List<Millimeters> {
     prove slowest_fs <= tree.bus.budget_ps * 1_000
     longest_mm = timing.longest_mm(tree.bus, lengths[at], slowest_fs)
       else panic("the cuts leave no path over the budget")
-    proof lengthening(tree, lengths, at, longest_mm, min(longest_mm, node.part.cable_mm))
-    lengths[at] = min(longest_mm, node.part.cable_mm)
+    new_mm = min(longest_mm - longest_mm % tree.bus.cable_step_mm, node.part.cable_mm)
+    proof lengthening(tree, lengths, at, longest_mm, new_mm)
+    lengths[at] = new_mm
   }
 
   lengths

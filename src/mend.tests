@@ -1,7 +1,7 @@
 import codec
 import sha256
 import ./model { Drawn, PartCount }
-import ./samples { example, rig }
+import ./samples { desk, example, rig, with_step }
 
 // The new lengths and the margin after them, or else the paths that can't be mended.
 fn outline(file: Str) -> Text {
@@ -47,6 +47,50 @@ test "of two cuts on one path, the one nearer the root is as small as it can be"
   expect outline(file) == "325 500 550 600 600: 0 ps"
 }
 
+test "a new length is the longest multiple of the step that clears its paths" {
+  expect outline(each(desk, with_step(desk, "1"))) == "1000 8615: 2 ps"
+  expect outline(with_step(desk, "100")) == "1000 8600: 80 ps"
+  expect outline(with_step(desk, "1000")) == "1000 8000: 3200 ps"
+}
+
+test "a cable that isn't changed needn't be a multiple of the step" {
+  expect outline(with_step(rig(), "150")) == "150 500 550 600 700: 50 ps"
+  expect outline(with_step(rig(), "200")) == "200 500 550 600 700: 0 ps"
+  expect outline(with_step(rig(budget_ps: 650), "100")) == "0 500 550 500 500: 0 ps"
+  expect outline(with_step(rig(budget_ps: 1_300), "1000")) == "500 500 550 600 700: 0 ps"
+}
+
+test "zero is a multiple of any step" {
+  expect outline(with_step(rig(budget_ps: 780), "90")) == "0 500 550 600 630: 50 ps"
+  expect outline(with_step(rig(), "1000000000")) == "0 500 550 600 700: 200 ps"
+}
+
+test "a step takes no cable below its minimum, even if more cables then have to change" {
+  file = rig([("hub", "160")])
+  expect outline(file) == "200 500 550 600 700: 0 ps"
+  expect outline(with_step(file, "150")) == "300 500 550 600 600: 0 ps"
+}
+
+test "a cable with no multiple between its minimum and its length can't be shortened" {
+  expect outline(with_step(rig([("hub", "1")]), each("500", "501"))) == "500 0 0 0 0: 400 ps"
+  expect outline(with_step(rig([("bus", "1")], budget_ps: 1_200), "700")) == "d takes 1300 ps"
+}
+
+test "there's no mend if a path is over at the shortest multiples" {
+  file = rig([("hub", "300"), ("d", "590")])
+  expect outline(with_step(file, "100")) == "300 500 550 600 600: 0 ps"
+  expect outline(with_step(file, "40")) == "d takes 1020 ps"
+  expect outline(with_step(rig(budget_ps: 99), "100"))
+    == "a takes 100 ps, b takes 100 ps, c takes 100 ps, d takes 100 ps"
+}
+
+test "what's left over from one cable's steps can go to a cable below it" {
+  file = rig([("hub", "300"), ("a", "500"), ("b", "550"), ("d", "500")], budget_ps: 1_090)
+  expect outline(file) == "390 500 550 600 600: 0 ps"
+  expect outline(with_step(file, "60")) == "360 500 550 600 600: 30 ps"
+  expect outline(with_step(file, "70")) == "350 500 550 600 630: 10 ps"
+}
+
 // The changed cables by their parts' names, or none if there's no mend.
 fn changes_for(drawn: Drawn) -> Map<Text, Int>? {
   tree = Tree.of(plan.parse(drawn.file()))
@@ -62,15 +106,20 @@ fn changes_for(drawn: Drawn) -> Map<Text, Int>? {
 type FewParts = Int where 1 <= it <= 10
 
 test "a mend changes as few cables as the best of all choices" (seed: Int, size: FewParts) {
-  drawn = model.draw_with_minimums(seed, size)
-  expect changes_for(drawn).map(changes => Int(changes.size)) == drawn.fewest_changes()
+  for drawn in [model.draw_with_minimums(seed, size), model.draw_with_step(seed, size)] {
+    expect changes_for(drawn).map(changes => Int(changes.size)) == drawn.fewest_changes()
+  }
 }
 
 test "a mend clears every path, keeps to the minimums, and cuts no more than it must" (
   seed: Int,
   size: PartCount,
 ) {
-  for drawn in [model.draw(seed, size), model.draw_with_minimums(seed, size)] {
+  for drawn in [
+    model.draw(seed, size),
+    model.draw_with_minimums(seed, size),
+    model.draw_with_step(seed, size),
+  ] {
     changes = changes_for(drawn)
     expect (changes is none) == not drawn.at_minimums().over_budget().is_empty()
     if changes is some(found) { drawn.expect_mended_by(found) }

@@ -252,7 +252,7 @@ proof fn lengthening(
 ) {
   require is_mend(tree, lengths) and 0 <= at < lengths.size and is_changed(tree, lengths, at)
   require timing.is_longest(tree, lengths, at, longest)
-  require lengths[at] <= mm == min(longest, tree.nodes[at].part.cable_mm)
+  require mm == min(longest - longest % tree.bus.cable_step_mm, tree.nodes[at].part.cable_mm)
   claim is_mend(tree, lengths.with_item_at(at, mm))
   claim changes(tree, lengths.with_item_at(at, mm)) <= changes(tree, lengths)
   claim every other in 0..lengths.size {

@@ -33,7 +33,7 @@ test "a drawn plan's mended file is the same plan, with the fewest cables shorte
   seed: Int,
   size: PartCount,
 ) {
-  drawn = model.draw_with_minimums(seed, size)
+  drawn = each(model.draw_with_minimums(seed, size), model.draw_with_step(seed, size))
   file = mended(drawn.file(), room: 0)
   expect (file is none) == not drawn.at_minimums().over_budget().is_empty()
   if file is some(written) {

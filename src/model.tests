@@ -20,6 +20,7 @@ pub data Drawn {
   tier_limit: Int,
   ps_per_m: Int,
   min_mm: Int? = none,
+  step_mm: Int? = none,
   kinds: List<HubKind>,
   pieces: List<Piece>,
 }
@@ -77,8 +78,6 @@ pub fn draw(seed: Int, size: PartCount) -> Drawn {
   }
 }
 
-// A plan with minimums. Its budget is mostly between what its slowest path takes and the least that
-// it could, so that there's a mend to find.
 pub fn draw_with_minimums(seed: Int, size: PartCount) -> Drawn {
   var drawn = draw(seed, size), rng = random.new(u64.wrap(seed) +% 1)
   scale = pick(edit rng, [4, 1_000, 1_000_000_000])  // Small lengths make ties.
@@ -88,12 +87,27 @@ pub fn draw_with_minimums(seed: Int, size: PartCount) -> Drawn {
     if rng.below(2) == 0 { piece.min_mm = rng.below(piece.cable_mm + 1) }
   }
 
-  most_ps = drawn.budget_ps - drawn.margin_ps()
-  least_ps = drawn.budget_ps - drawn.at_minimums().margin_ps()
-  between = least_ps + rng.below(most_ps - least_ps + 1) / pick(edit rng, [1, 4])
-  drawn.budget_ps =
-    pick(edit rng, [max(least_ps - 1, 0), least_ps, between, between, between, most_ps])
+  drawn.budget_ps = drawn.tight_budget_ps(edit rng)
   drawn
+}
+
+// A plan with minimums and a step, which may be tiny beside its cables or longer than any of them.
+pub fn draw_with_step(seed: Int, size: PartCount) -> Drawn {
+  var drawn = draw_with_minimums(seed, size), rng = random.new(u64.wrap(seed) +% 2)
+  longest_mm = drawn.pieces.map(piece => piece.cable_mm).max() else panic("a plan has a part")
+  step_mm = min(2 + rng.below(longest_mm / pick(edit rng, [1, 4, 10, 100]) + 1), 1_000_000_000)
+  drawn.step_mm = step_mm
+  drawn.budget_ps = drawn.tight_budget_ps(edit rng)
+  drawn
+}
+
+// It's mostly between what the slowest path takes and the least that it could, so that there's a
+// mend to find.
+fn Drawn.tight_budget_ps(self, edit rng: random.Rng) -> Int {
+  most_ps = @budget_ps - @margin_ps()
+  least_ps = @budget_ps - @at_minimums().margin_ps()
+  between = least_ps + rng.below(most_ps - least_ps + 1) / pick(edit rng, [1, 4])
+  pick(edit rng, [max(least_ps - 1, 0), least_ps, between, between, between, most_ps])
 }
 
 pub fn Drawn.file(self) -> Text {
@@ -113,9 +127,10 @@ pub fn Drawn.file(self) -> Text {
   })
 
   minimum = @min_mm.map(mm => ", \"min_cable_mm\": {mm}") else ""
+  step = @step_mm.map(mm => ", \"cable_step_mm\": {mm}") else ""
   """
     \{"name": {json.quote(@name)},
-    "bus": \{"budget_ps": {@budget_ps}, "tier_limit": {@tier_limit}, "cable_ps_per_m": {@ps_per_m}{minimum}},
+    "bus": \{"budget_ps": {@budget_ps}, "tier_limit": {@tier_limit}, "cable_ps_per_m": {@ps_per_m}{minimum}{step}},
     "hub_models": [{kinds.join(",")}],
     "parts": [{pieces.join(",")}]}
     """
@@ -233,10 +248,20 @@ pub fn Drawn.longest_mm(self, name: Str) -> Int? {
   if good < 0 { none } else { good }
 }
 
+// Whether a mend may change a piece's cable to this length.
+fn Drawn.can_order(self, piece: Piece, length: Int) -> Bool {
+  (piece.min_mm else @min_mm else 0) <= length < piece.cable_mm and length % (@step_mm else 1) == 0
+}
+
+// Tries the multiples of the step on each side of the minimum.
 fn Drawn.shortest_mm(self, piece: Piece) -> Int {
-  if piece.min_mm is some(own) { return own }
-  general = @min_mm else 0
-  if piece.cable_mm < general { piece.cable_mm } else { general }
+  step = @step_mm else 1
+  steps = (piece.min_mm else @min_mm else 0) / step
+  for length in [steps * step, (steps + 1) * step] {
+    if @can_order(piece, length) { return length }
+  }
+
+  piece.cable_mm
 }
 
 pub fn Drawn.at_minimums(self) -> Drawn {
@@ -276,8 +301,9 @@ pub fn Drawn.expect_mended_by(self, changes: Map<Text, Int>) {
   expect mended.over_budget().is_empty()
   for name, length in changes {
     piece = @pieces.first_where(piece => piece.name == name) else panic("there's no {name}")
-    expect @shortest_mm(piece) <= length < piece.cable_mm
-    expect not mended.with_lengths(Map.of_pairs([(name, length + 1)])).over_budget().is_empty()
+    expect @can_order(piece, length)
+    longer = length + (@step_mm else 1)
+    expect not mended.with_lengths(Map.of_pairs([(name, longer)])).over_budget().is_empty()
   }
 }
 
@@ -303,4 +329,14 @@ test "the drawn plans have every kind of case that a report can show" {
 test "the plans with minimums need no mend, small and large ones, or have none" {
   counts = List.filled_by(100, seed => draw_with_minimums(seed, 10).fewest_changes() else -1)
   expect [-1, 0, 1, 2, 3, 4, 5].all(count => counts.has(count))
+}
+
+test "the drawn steps make some mends larger, and rule out others" {
+  counts = List.filled_by(100, seed => {
+    drawn = draw_with_step(seed, 8)
+    (drawn.fewest_changes() else -1, Drawn { ..drawn, step_mm: none }.fewest_changes() else -1)
+  })
+
+  expect counts.any(((stepped, plain)) => stepped > plain > 0)
+  expect counts.any(((stepped, plain)) => stepped == -1 and plain > 0)
 }

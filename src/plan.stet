@@ -46,9 +46,11 @@ pub data Part {
   where min_cable_mm is none or (min_cable_mm is some(some(least)) and least <= cable_mm),
     "must have a min_cable_mm from 0 to its cable_mm, or leave it out"
 
-// The least that this part's cable can be shortened to.
+// The least that this part's cable can be shortened to. That's its own length, if no multiple of
+// the step lies between its minimum and that.
 pub fn Part.shortest_mm(self, bus: Bus) -> Millimeters {
-  if @min_cable_mm is some(some(own)) { own } else { min(bus.min_cable_mm, @cable_mm) }
+  minimum = if @min_cable_mm is some(some(own)) { own } else { bus.min_cable_mm }
+  min(minimum.round_up(bus.cable_step_mm), @cable_mm)
 }
 
 pub type Parts = List<Part> where 1 <= it.size <= max_parts, "must have 1 to 2,000 entries"
