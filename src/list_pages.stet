@@ -23,6 +23,10 @@ pub fn home(latest: Page<Entry>) -> Html {
     The bus may give one too, which is the minimum of each part that gives none, and is 0 if it's
     left out. A cable that's already shorter than the bus's minimum just can't be shortened.
     Minimums never change a verdict. They only limit how far a mend may shorten each cable.</p>
+    <p>The bus may give cable_step_mm, the step that cables are made in, from 1 to 1,000,000,000. It's
+    1 if it's left out. Every new length in a mend is a multiple of the step, which may be 0, and is
+    never below the cable's minimum. A cable that the mend doesn't change keeps its length. The step
+    never changes a verdict or a report.</p>
     <pre>{example}</pre>
     </details>
     <h2>The latest revision of each plan</h2>

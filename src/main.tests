@@ -7,7 +7,7 @@ import server/scenarios {
   Reply, TestClient, anonymous, kill, power_loss, set_disk_fault, start, wait,
 }
 import ./model { Drawn, PartCount }
-import ./samples { example, rig, with_step }
+import ./samples { desk, example, rig, with_step }
 import ./scraping { attribute, raw_rows, rows_of }
 
 with scenarios
@@ -231,11 +231,62 @@ test "the mended file is accepted as the next revision, unless it's too deep" {
 
 test "with nothing to shorten, the mended file is the same plan" {
   with_server(() => {
-    file = rig(budget_ps: each(1_300, Int.max_value()))
+    plain = rig(budget_ps: each(1_300, Int.max_value()))
+    file = each(plain, with_step(plain, "1000"))
     address = upload("/plans", file).header("location")
     expect anonymous().get(address).contains("Accepted")
     expect anonymous().get("{address}/mend").contains("nothing to shorten")
     expect json.equals(anonymous().get("{address}/mended.json").body, file)
+  })
+}
+
+test "a mend in steps has its step on the page and in its file, which is then accepted" {
+  with_server(() => {
+    file = with_step(desk, "100")
+    first = upload("/plans", file).header("location")
+    report = anonymous().get(first)
+    expect report.contains("margin is <b>-2,006 ps</b>")
+    expect rows_of(report.body, "parts")[1].contains("|9,001 mm|8,615 mm|")
+
+    page = anonymous().get("{first}/mend")
+    expect rows_of(page.body, "changes") == ["camera|desk|9,001 mm|8,600 mm"]
+    expect page.contains("after the mend is <b>80 ps</b>")
+    expect page.contains("in steps of <b>100 mm</b>")
+
+    mended = anonymous().get("{first}/mended.json").body
+    expect json.equals(mended, file.replace("9001", "8600"))
+    address = first.trim_suffix("/1")
+    expect upload(address, mended).header("location") == "{address}/2"
+    expect anonymous().get("{address}/2").contains("Accepted")
+  })
+}
+
+test "the mended file leaves the other cables as they are, even between steps" {
+  with_server(() => {
+    file = with_step(rig(), "150")
+    address = upload("/plans", file).header("location")
+    expect json.equals(
+      anonymous().get("{address}/mended.json").body,
+      file.replace(`"root", "cable_mm": 500`, `"root", "cable_mm": 150`),
+    )
+  })
+}
+
+test "with a step and no mend, the page and the 409 don't blame the minimums alone" {
+  with_server(() => {
+    (file, stuck) = each(
+      (with_step(rig(budget_ps: 99), "100"), "a|100 ps, b|100 ps, c|100 ps, d|100 ps"),
+      (with_step(rig([("hub", "300"), ("d", "590")]), "40"), "d|1,020 ps"),
+    )
+
+    address = upload("/plans", file).header("location")
+    page = anonymous().get("{address}/mend")
+    expect rows_of(page.body, "stuck").map(row => row.trim_prefix("root → hub → ")).join(", ")
+      == stuck
+
+    download = anonymous().get("{address}/mended.json")
+    reason = "as short as its minimum and the step allow"
+    expect download.status() == 409 and download.contains(reason) and page.contains(reason)
   })
 }
 
@@ -337,6 +388,7 @@ test "the home page has the upload form, and each plan's latest revision" {
     empty = anonymous().get("/")
     expect empty.contains(`action="/plans"`) and empty.contains("Nothing has been uploaded")
     expect empty.contains("min_cable_mm, the shortest cable that would reach it")
+    expect empty.contains("cable_step_mm, the step that cables are made in")
 
     first = start_plan()
     second = start_plan()

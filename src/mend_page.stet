@@ -2,7 +2,7 @@
 import error
 import markup
 import ./mend { Mend, Stuck }
-import ./plan { Millimeters }
+import ./plan { Bus, Millimeters }
 import ./report { Report }
 import ./report_page { mm, ps }
 import ./timing
@@ -17,12 +17,24 @@ pub fn content(report: Report, mend: Mend) -> Html {
 
   """
     {depth_warning(report)}
-    {advice}
+    {step_note(report.tree.bus)}{advice}
     """
 }
 
-pub const no_mend: error.Sentence =
-  "There's no mend, since some path is over the budget even with every cable at its minimum."
+pub fn no_mend(bus: Bus) -> error.Sentence {
+  if bus.cable_step_mm == 1 {
+    "There's no mend, since some path is over the budget even with every cable at its minimum."
+  } else {
+    "There's no mend, since some path is over the budget even with every cable as short as its minimum and the step allow."
+  }
+}
+
+fn step_note(bus: Bus) -> Html {
+  if bus.cable_step_mm == 1 { return "" }
+  """
+    <p>Cables are made in steps of <b>{mm(bus.cable_step_mm)}</b>, so any new length is a multiple of that.</p>
+    """
+}
 
 fn depth_warning(report: Report) -> Html {
   if report.too_deep.is_empty() { return "" }
@@ -60,7 +72,7 @@ fn change_row(node: Node, new_mm: Millimeters) -> Html {
 
 fn stuck_table(tree: Tree, stuck: [Stuck]) -> Html {
   """
-    <p>{no_mend} The budget is {ps(tree.bus.budget_ps)}.</p>
+    <p>{no_mend(tree.bus)} The budget is {ps(tree.bus.budget_ps)}.</p>
     <h2>Paths that can't be mended: {stuck.size}</h2>
     <table id="stuck">
     <tr><th>Path<th class="number">Least delay

@@ -1,5 +1,5 @@
 import ./model { PartCount }
-import ./samples { desk, rig }
+import ./samples { desk, rig, with_step }
 import ./scraping { rows_of }
 
 fn page_for(file: Str) -> Text {
@@ -22,6 +22,13 @@ test "the margin after a mend is what's left by whole millimeters" {
   expect page.contains("The margin after the mend is <b>2 ps</b>")
 }
 
+test "the page gives a step that's over 1, whatever its advice" {
+  file = rig(budget_ps: each(99, 1_000, 1_300))
+  expect page_for(with_step(file, "2")).contains("in steps of <b>2 mm</b>")
+  expect page_for(with_step(file, "1000")).contains("in steps of <b>1,000 mm</b>")
+  expect page_for(with_step(file, "1")) == page_for(file) and not page_for(file).contains("step")
+}
+
 test "a plan that's too deep has the same advice, and a warning" {
   (minimums, budget_ps) = each(("0", 1_000), ("0", 1_300), ("700", 1_000))
   plain = page_for(rig([("bus", minimums)], budget_ps))
@@ -31,7 +38,7 @@ test "a plan that's too deep has the same advice, and a warning" {
 }
 
 test "a drawn plan's page agrees with the model" (seed: Int, size: PartCount) {
-  drawn = model.draw_with_minimums(seed, size)
+  drawn = each(model.draw_with_minimums(seed, size), model.draw_with_step(seed, size))
   page = page_for(drawn.file())
   stuck = drawn.at_minimums().over_budget()
   expect page.contains("will still be rejected") == not drawn.too_deep().is_empty()

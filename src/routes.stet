@@ -133,7 +133,7 @@ fn download_mended(_: Anyone, request: Request, id: Str, number: Int) -> Respons
   file = stored_file(request, id, number)
   request.compute(() => {
     report = check_stored(file).report
-    :lengths(lengths) = Mend.of(report) else fail error.new(409, mend_page.no_mend)
+    :lengths(lengths) = Mend.of(report) else fail error.new(409, mend_page.no_mend(report.tree.bus))
     room = max_upload_bytes - form_bytes
     mended = mended_file.write(file, report.tree, lengths, room) catch _ {
       panic("a stored file can be read")
