@@ -182,6 +182,7 @@ fn given_back(tree: Tree, cuts: [Millimeters]) -> List<Millimeters> {
     longest_mm = timing.longest_mm(tree.bus, lengths[at], slowest_fs)
       else panic("the cuts leave no path over the budget")
     new_mm = min(longest_mm - longest_mm % tree.bus.cable_step_mm, node.part.cable_mm)
+    proof rounding_stops_at(lengths[at], longest_mm, tree.bus.cable_step_mm)
     proof lengthening(tree, lengths, at, longest_mm, new_mm)
     lengths[at] = new_mm
   }

@@ -242,6 +242,16 @@ proof fn most_kept_is_fewest_cut(
   }
 }
 
+// Rounding down to a whole step never passes a multiple of the step.
+proof fn rounding_stops_at(multiple: Int, mm: Int, step: Int) {
+  require 0 <= multiple <= mm and step >= 1 and multiple % step == 0
+  claim multiple <= mm - mm % step
+
+  prove multiple / step <= mm / step
+
+  mul_monotonic(multiple / step, mm / step, step)
+}
+
 // One turn of `given_back`. A longer cable only makes paths slower, so tight cables stay tight.
 proof fn lengthening(
   tree: Tree,
@@ -252,7 +262,9 @@ proof fn lengthening(
 ) {
   require is_mend(tree, lengths) and 0 <= at < lengths.size and is_changed(tree, lengths, at)
   require timing.is_longest(tree, lengths, at, longest)
-  require mm == min(longest - longest % tree.bus.cable_step_mm, tree.nodes[at].part.cable_mm)
+  require lengths[at]
+    <= mm
+    == min(longest - longest % tree.bus.cable_step_mm, tree.nodes[at].part.cable_mm)
   claim is_mend(tree, lengths.with_item_at(at, mm))
   claim changes(tree, lengths.with_item_at(at, mm)) <= changes(tree, lengths)
   claim every other in 0..lengths.size {
