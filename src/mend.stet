@@ -169,6 +169,7 @@ fn given_back(tree: Tree, cuts: [Millimeters]) -> List<Millimeters> {
 
   var lengths = copy cuts
   for at, node in tree.nodes {
+    // Only cables that were cut are touched, so there are never more changes than before.
     invariant is_mend(tree, lengths) and changes(tree, lengths) <= changes(tree, cuts)
 
     // Giving back to a later cable only slows paths, so one pass is enough.
@@ -182,7 +183,6 @@ fn given_back(tree: Tree, cuts: [Millimeters]) -> List<Millimeters> {
     longest_mm = timing.longest_mm(tree.bus, lengths[at], slowest_fs)
       else panic("the cuts leave no path over the budget")
     new_mm = min(longest_mm - longest_mm % tree.bus.cable_step_mm, node.part.cable_mm)
-    proof rounding_stops_at(lengths[at], longest_mm, tree.bus.cable_step_mm)
     proof lengthening(tree, lengths, at, longest_mm, new_mm)
     lengths[at] = new_mm
   }

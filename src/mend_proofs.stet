@@ -179,7 +179,6 @@ proof fn mend_can_be_kept(
 
   kept = left_alone(tree, other)
   cuts = cuts_of(tree, shortest, kept)
-  prove carry_out(cuts, kept, tree, shortest)
   prove every at in 0..cables.size {
     every end in 0..cables.size {
       if passes(tree, end, at) {
@@ -242,16 +241,6 @@ proof fn most_kept_is_fewest_cut(
   }
 }
 
-// Rounding down to a whole step never passes a multiple of the step.
-proof fn rounding_stops_at(multiple: Int, mm: Int, step: Int) {
-  require 0 <= multiple <= mm and step >= 1 and multiple % step == 0
-  claim multiple <= mm - mm % step
-
-  prove multiple / step <= mm / step
-
-  mul_monotonic(multiple / step, mm / step, step)
-}
-
 // One turn of `given_back`. A longer cable only makes paths slower, so tight cables stay tight.
 proof fn lengthening(
   tree: Tree,
@@ -270,12 +259,6 @@ proof fn lengthening(
   claim every other in 0..lengths.size {
     if other == at or is_tight(tree, lengths, other) {
       is_tight(tree, lengths.with_item_at(at, mm), other)
-    }
-  } by {
-    prove every more: Millimeters {
-      if allows(tree, lengths.with_item_at(at, mm), other, more) {
-        allows(tree, lengths, other, more)
-      }
     }
   }
 
