@@ -106,6 +106,10 @@ def hub_tree(parent_of, length_of, budget, minimum=0, name=name, models=1):
     }
 
 
+def with_step(plan, step):
+    return {**plan, "bus": {**plan["bus"], "cable_step_mm": step}}
+
+
 def compact(plan):
     return json.dumps(plan, separators=(",", ":"))
 
@@ -146,6 +150,11 @@ def check_mends():
     check_mend(hub_tree(lambda i: (i - 1) // 2 * 2, lengths.__getitem__, budget=10**10))
     star = hub_tree(lambda _: 0, lambda i: 1000 if i else 1, budget=500)
     assert check_mend(star) == [499] * (MAX_PARTS - 1)
+
+    # With a step, the chain's cables can only go down to 600 mm, so more of them change.
+    assert check_mend(with_step(chain, 300)) == [600] * 625
+    assert check_mend(with_step(star, 100)) == [400] * (MAX_PARTS - 1)
+    assert check_mend(with_step(full, 10**9)) == [0] * MAX_PARTS
 
 
 server = subprocess.Popen([os.environ["PROGRAM"]], stdout=subprocess.PIPE)
