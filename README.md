@@ -58,6 +58,10 @@ why, and isn't stored.
 A part may give `min_cable_mm`, the shortest cable that would reach it, from 0 to its `cable_mm`.
 `bus` may give one too, for the parts that give none. Minimums never change a verdict.
 
+`bus` may also give `cable_step_mm`, the step that cables are made in, from 1 to 1,000,000,000. It's 1
+if it's left out. Every new length in a mend is a multiple of it, and still no less than the cable's
+minimum. A cable that the mend doesn't change keeps its length. The step never changes a report.
+
 An upload may have 1 MB and 2,000 parts, and a name 64 bytes. A cable may be 1,000 km long and take
 1 µs a meter, and a hub may take 1 s. One address may make 1,000 uploads an hour. Plans are kept on
 disk, and uploads get 507 once it's full.
@@ -87,9 +91,11 @@ takes a few hundred MB, even past a lower limit, and requests can fail meanwhile
 - Every path through a cable is within the budget at its longest length, and at no greater length
   that a file may give. It's "none" only if 0 mm is too long.
 - A mend leaves no path over the budget, lengthens no cable and takes none below its minimum.
-- No mend could change fewer cables, and no changed cable could be 1 mm longer.
-- There's no mend only if no lengths would do. The paths that are then listed are exactly those over
-  the budget at the minimums, each with the least delay that it can have.
+- Every length that a mend changes is a multiple of the plan's step.
+- No mend in those steps could change fewer cables, and no changed cable could be one step longer.
+- There's no mend only if no such lengths would do. The paths that are then listed are exactly those
+  over the budget with every cable as short as its minimum and the step allow, each with the least
+  delay that it can have.
 - No plan makes the search for a mend panic.
 
 That `mended.json` is the same plan with just those lengths changed is checked on every call, by
@@ -118,6 +124,9 @@ and don't look at rows that an earlier one saved.
   compared with a separate model (src/model.tests) on plans that are drawn at random.
 - Writing the margin, the longest lengths and the mend into their pages, with the warning about
   depth. These are compared with the same model.
+- That the mend's page gives the step, and that the step changes no report page, CSV or list.
+- That a plan with no step gets the same mend as before there were steps. The mends of 400 drawn
+  plans were recorded then, and are compared.
 - That a mended file can be written and fits in an upload, that a revision's mend stays the same,
   and that the largest plans are mended within two seconds.
 - That files which were once taken stay readable, with the same report. src/plan_file.tests holds
