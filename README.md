@@ -88,17 +88,20 @@ takes a few hundred MB, even past a lower limit, and requests can fail meanwhile
 **Proved, from a report to its margin and mend:**
 
 - The margin is the budget less the slowest path's delay.
-- Every path through a cable is within the budget at its longest length, and at no greater length
-  that a file may give. It's "none" only if 0 mm is too long.
-- A mend leaves no path over the budget, lengthens no cable and takes none below its minimum.
+- A cable's longest length is the most, up to 1,000 km, that keeps every path through it within the
+  budget if the other cables stay as they are. It ignores the minimum and the step, and is "none"
+  only if 0 mm is too long.
+- A mend leaves no path over the budget, lengthens no cable and takes none below its minimum. It
+  doesn't cure depth, so a plan that's too deep is still rejected.
 - Every length that a mend changes is a multiple of the plan's step.
-- No mend in those steps could change fewer cables, and no changed cable could be one step longer.
-- There's no mend only if no such lengths would do. The paths that are then listed are exactly those
-  over the budget with every cable as short as its minimum and the step allow, each with the least
-  delay that it can have.
+- No mend that keeps to the minimums and the step could change fewer cables, and no changed cable
+  could be one step longer.
+- There's no mend only if some path is over the budget with every cable as short as its minimum and
+  the step allow. Exactly those paths are then listed, each with its delay at those lengths. A
+  smaller step might still give a mend.
 - No plan makes the search for a mend panic.
 
-That `mended.json` is the same plan with just those lengths changed is checked on every call, by
+That `mended.json` differs from the plan only in its cables' lengths is checked on every call, by
 reading it back.
 
 **Proved for every route that saves,** including any that's added later:
@@ -113,9 +116,9 @@ The first two are also checked at every change. The third is only proved, since 
 mean reading the file again while other uploads wait.
 
 **Where the proofs stop.** They take the JSON and store libraries on trust, and suppose that a
-request doesn't run out of memory or time. What "fits the format" means comes from the types in
-src/plan.stet, so the limits on names and numbers are only tested. The proofs are about this build,
-and don't look at rows that an earlier one saved.
+request doesn't run out of memory or time. They take the format from the types in src/plan.stet, so
+the limits on names and numbers are only tested, and so are the values of fields that are left out,
+such as a step of 1. The proofs are about this build, and don't look at what an earlier one saved.
 
 **Only tested:**
 
@@ -124,6 +127,7 @@ and don't look at rows that an earlier one saved.
   compared with a separate model (src/model.tests) on plans that are drawn at random.
 - Writing the margin, the longest lengths and the mend into their pages, with the warning about
   depth. These are compared with the same model.
+- That the new lengths in `mended.json` are the mend's.
 - That the mend's page gives the step, and that the step changes no report page, CSV or list.
 - That a plan with no step gets the same mend as before there were steps. The mends of 400 drawn
   plans were recorded then, and are compared.
