@@ -46,8 +46,27 @@ def upload(client, file):
     return call(client, "POST", "/plans", f"{head}{file}\r\n--edge--\r\n".encode(), headers)
 
 
+def desk(number, more_models=""):
+    """README.md's plan, with no blanks."""
+    return (
+        f'{{"name":"p{number}","bus":{{"budget_ps":70000,"tier_limit":2,"cable_ps_per_m":5200}},'
+        f'"hub_models":[{{"name":"H4","ports":4,"delay_ps":20000}}{more_models}],"parts":['
+        '{"name":"desk","hub_model":"H4","parent":"root","cable_mm":1000,"min_cable_mm":1000},'
+        '{"name":"camera","parent":"desk","port":2,"cable_mm":9001}]}'
+    )
+
+
+@functools.cache
+def unused_models(name_start, count):
+    return "".join(f',{{"name":"{name_start}{i:04}","ports":1,"delay_ps":0}}' for i in range(count))
+
+
 def padded_plan(number):
-    return PLAN.replace('"p"', f'"p{number}"').ljust(990_000)
+    return desk(number).ljust(990_000)
+
+
+def escaped_plan(number):
+    return desk(number, unused_models(r"\u0061" * 60, 2400))
 
 
 @functools.cache
@@ -69,9 +88,11 @@ def check_data_outgrows_memory(file_of, count, memory, less_memory):
     data = file_of.__name__
     reports = []
     with running(DATA=data, STET_MEMORY=memory) as client:
+        small = upload(client, PLAN)[1]
         for number in range(count):
             status, report, _ = upload(client, file_of(number))
             assert status == 303, f"{status} after {number} files"
+            assert call(client, "GET", small)[0] == 200, f"no report after {number} files"
             reports.append(report)
         assert call(client, "GET", reports[0])[0] == 200
 
@@ -92,6 +113,6 @@ def check_limit_is_per_address():
 
 
 check_data_outgrows_memory(plan_with_most_parts, 250, memory="64M", less_memory="48M")
-# The store needs a few hundred MB to merge its files when their rows compress this well.
-check_data_outgrows_memory(padded_plan, 800, memory="1G", less_memory="768M")
+check_data_outgrows_memory(padded_plan, 900, memory="128M", less_memory="96M")
+check_data_outgrows_memory(escaped_plan, 900, memory="128M", less_memory="96M")
 check_limit_is_per_address()
