@@ -5,6 +5,7 @@ import functools
 import http.client
 import json
 import os
+import random
 import subprocess
 
 PORT = int(os.environ["PORT"])
@@ -70,6 +71,25 @@ def escaped_plan(number):
 
 
 @functools.cache
+def drawn_filler(seed):
+    """Hub models and blanks that repeat a drawn pattern, which may be short or very long."""
+    rng = random.Random(seed)
+    size = rng.choice([5_000, 200_000, 990_000, 990_000])
+    letters = rng.choices(["a", "é", r"\\", r"\u0061", r"\u00e9"], k=rng.randint(1, 30))
+    count = rng.choice([0, size // 1_000, size // 250])
+    models = unused_models("".join(letters), count)
+    pattern = "".join(rng.choices(" \t\r\n", k=rng.choice([1, 2, 30, 1_000, 20_000])))
+    room = size - len(models.encode())
+    return models, (pattern * (room // len(pattern) + 1))[:room]
+
+
+def drawn_repetitive_plan(number):
+    """The pattern changes every 50 files."""
+    models, blanks = drawn_filler(number // 50)
+    return desk(number, models).replace('"parts"', f'{blanks}"parts"')
+
+
+@functools.cache
 def plan_with_most_parts(number):
     devices = [
         {"name": f"sensor-{i}-of-rack-{number}", "parent": "hub", "port": i, "cable_mm": i}
@@ -115,4 +135,5 @@ def check_limit_is_per_address():
 check_data_outgrows_memory(plan_with_most_parts, 250, memory="64M", less_memory="48M")
 check_data_outgrows_memory(padded_plan, 900, memory="128M", less_memory="96M")
 check_data_outgrows_memory(escaped_plan, 900, memory="128M", less_memory="96M")
+check_data_outgrows_memory(drawn_repetitive_plan, 900, memory="64M", less_memory="48M")
 check_limit_is_per_address()
