@@ -17,7 +17,8 @@ None.
 7. The verdict and the counts that a list shows for a revision are those of its own report.
 8. A plan's revisions are numbered from 1 with no gap, and each has its file.
 9. A file that fits the format and is a tree is never refused as miswired.
-10. Stored plans don't use up the server's memory, however many there are.
+10. Stored plans don't use up the server's memory, however many there are and whatever is in their
+    files.
 11. A mended plan has no path over the budget and no cable below its minimum, and differs from mine
     only by shorter cables.
 12. No mend could change fewer cables, and I'm told that there's none only when there's none.

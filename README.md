@@ -66,9 +66,9 @@ An upload may have 1 MB and 2,000 parts, and a name 64 bytes. A cable may be 1,0
 1 µs a meter, and a hub may take 1 s. One address may make 1,000 uploads an hour. Plans are kept on
 disk, and uploads get 507 once it's full.
 
-Give the server 1 GB of memory or more (`STET_MEMORY` sets its limit). Ordinary plans need far less,
-however many there are. But after many files that are nearly all blank space, the store briefly
-takes a few hundred MB, even past a lower limit, and requests can fail meanwhile.
+Give the server 1 GB of memory or more (`STET_MEMORY` sets its limit), which leaves room for many
+large reports at once. Storing plans needs under 128 MB of it, however many there are and whatever is
+in their files.
 
 ## What's proved, and what's tested
 
@@ -109,11 +109,14 @@ reading it back.
 - No stored revision or file is changed or removed.
 - A plan's revisions are numbered from 1 to its latest with no gap, each has its file, and no file
   is stored without a revision.
+- Each file is packed when it's saved, which means compressed and scrambled (src/packing.stet says
+  why).
 - Each file that's stored is a tree, and the name, limits, verdict and counts that are stored with
   it are those of its own report.
 
-The first two are also checked at every change. The third is only proved, since checking it would
-mean reading the file again while other uploads wait.
+The first three are also checked at every change. The fourth is only proved, since checking it would
+mean reading the file again while other uploads wait. That a packed file unpacks to the same bytes is
+checked on every call, by reading it back.
 
 **Where the proofs stop.** They take the JSON and store libraries on trust, and suppose that a
 request doesn't run out of memory or time. They take the format from the types in src/plan.stet, so
@@ -137,5 +140,6 @@ such as a step of 1. The proofs are about this build, and don't look at what an 
   the odd ones, and a change to the format has to keep them passing.
 - That a good upload is stored under its own number, and that none is lost, even with crashes, disk
   faults and other uploads at the same time.
-- That plans can still be uploaded and read once there are more than would fit in memory.
+- That plans can still be uploaded and read once there are more than would fit in memory,
+  whether their files are ordinary, repetitive or random.
 - The refusals' wording, the pages of long lists, and the limits on size, rate and disk.

@@ -7,6 +7,10 @@ import scan
 pub const max_parts = 2_000
 pub const max_cable_mm = 1_000_000_000
 
+// This has room for the most parts with the longest names, and keeps a file small enough for one
+// row.
+pub const max_file_bytes = 1_000_000
+
 pub type Millimeters = Int where 0 <= it <= max_cable_mm
 pub type StepMillimeters = Int where 1 <= it <= max_cable_mm
 pub type PicosecondsPerMeter = Int where 1 <= it <= 1_000_000

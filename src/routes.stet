@@ -12,14 +12,12 @@ import ./list_pages { Entry }
 import ./mend { Mend }
 import ./mend_page
 import ./mended_file
+import ./packing
+import ./plan { max_file_bytes }
 import ./plan_file { Checked }
 import ./report_page
 import ./report_sheet
 import ./state { Upload, database }
-
-// This has room for the most parts with the longest names, and keeps a file small enough for one
-// row.
-const max_upload_bytes = 1_000_000
 
 // An upload's limit includes the form around its file, which takes far less than this.
 const form_bytes = 10_000
@@ -35,7 +33,7 @@ pub fn add_routes(edit router: http.Router<()>) {
   router.read("GET /plans/:id/revisions/:number/plan.json", download_plan)
   router.read("GET /plans/:id/revisions/:number/mend", show_mend)
   router.read("GET /plans/:id/revisions/:number/mended.json", download_mended)
-  router.with(http.Options { max_body: max_upload_bytes }, uploads => {
+  router.with(http.Options { max_body: max_file_bytes }, uploads => {
     uploads.write("POST /plans", add_plan)
     uploads.write("POST /plans/:id/revisions", add_revision)
   })
@@ -134,7 +132,7 @@ fn download_mended(_: Anyone, request: Request, id: Str, number: Int) -> Respons
   request.compute(() => {
     report = check_stored(file).report
     :lengths(lengths) = Mend.of(report) else fail error.new(409, mend_page.no_mend(report.tree.bus))
-    room = max_upload_bytes - form_bytes
+    room = max_file_bytes - form_bytes
     mended = mended_file.write(file, report.tree, lengths, room) catch _ {
       panic("a stored file can be read")
     }
@@ -144,7 +142,10 @@ fn download_mended(_: Anyone, request: Request, id: Str, number: Int) -> Respons
 }
 
 fn stored_file(request: Request, id: Str, number: Int) -> Text {
-  error.found(database.read(request, state => state.files.get((id, number))))
+  database.read(request, state => {
+    row = error.found(state.files.get((id, number)))
+    packing.unpack(row) else panic("a row is only stored if it can be read back")
+  })
 }
 
 fn check_stored(file: Str) -> Checked {
@@ -163,7 +164,8 @@ fn add_revision(_: Anyone<Uploads>, request: Request, id: Str, form: multipart.F
 fn store_upload(request: Request, form: multipart.Form, plan_id: Str?) -> Response {
   sent = form.file("plan") else fail error.bad_request("Choose a plan file to upload.")
   file = sent.content.utf8() else fail error.new(422, "A plan file has to be UTF-8 text.")
-  upload = match request.compute(() => check_upload(file)) {
+  seed = packing.new_seed()
+  upload = match request.compute(() => check_upload(file, seed)) {
     :tree(found) => found
     :refused(reason) => return refusal(reason)
   }
@@ -178,8 +180,8 @@ fn store_upload(request: Request, form: multipart.Form, plan_id: Str?) -> Respon
 
 type Outcome = tree(Upload) | refused(Text)
 
-fn check_upload(file: Str) -> Outcome {
-  :tree(Upload.of(file) catch e { return :refused(e.message) })
+fn check_upload(file: Str, seed: u64) -> Outcome {
+  :tree(Upload.of(file, seed) catch e { return :refused(e.message) })
 }
 
 fn refusal(reason: Str) -> Response {

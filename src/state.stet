@@ -1,6 +1,7 @@
 // The stored data, and the rules that every change to it has to pass.
 import server/saved_state { Tx }
 import server/store
+import ./packing
 import ./plan { Bus }
 import ./plan_file
 import ./report { Report }
@@ -41,16 +42,18 @@ fn summary_of(file: Str) -> Summary? {
   Summary.of(checked.name, checked.report)
 }
 
-// A file that's fit to be stored. Checking one is slow, so it's done before the change begins.
-pub type Upload { file: Text, summary: Summary }
-  claim summary_of(@file) == @summary
+// A file that's fit to be stored. Checking and packing one is slow, so it's done before the change
+// begins.
+pub type Upload { row: Text, summary: Summary }
+  claim packing.is_packed(@row)
+  claim packing.unpack(@row) is some(file) and summary_of(file) == @summary
 
-pub fn Upload.of(file: Str) -> Upload {
+pub fn Upload.of(file: Str, seed: u64) -> Upload {
   claim succeeds == plan_file.check(file) succeeds
-  claim if succeeds { result.file == file }
+  claim if succeeds { packing.unpack(result.row) == file }
 
   checked = plan_file.check(file)
-  Upload { file, summary: Summary.of(checked.name, checked.report) }
+  Upload { row: packing.pack(file, seed), summary: Summary.of(checked.name, checked.report) }
 }
 
 pub data Revision { uploaded: Moment, summary: Summary }
@@ -60,7 +63,7 @@ pub type State {
   // The number of each plan's latest revision, by the plan's id. A plan's first revision is 1.
   pub plans: store.Table<Text, Int, store.OnDisk> = store.Table(),
 
-  // These two are by plan id and revision number. A file is kept just as it was uploaded.
+  // These two are by plan id and revision number. A file's row unpacks to what was uploaded.
   pub revisions: store.Table<(Text, Int), Revision, store.OnDisk> = store.Table(),
   pub files: store.Table<(Text, Int), Text, store.OnDisk> = store.Table(),
 }
@@ -82,13 +85,13 @@ pub proof fn new_store_has_no_gaps() { claim State {}.has_no_gaps() }
 
 // Returns the new revision's number. If there's no plan with this id, this starts one.
 pub fn State.add_revision(edit self, id: Str, upload: Upload, now: Moment) -> Int {
-  claim @plans.row(id) == result and @files.row((id, result)) == upload.file
-  claim @revisions.row((id, result)) is some(added) and summary_of(upload.file) == added.summary
+  claim @plans.row(id) == result and @files.row((id, result)) == upload.row
+  claim @revisions.row((id, result)) is some(added) and added.summary == upload.summary
 
   number = (@plans.get(id) else 0) + 1
   @plans.put(id, number)
   @revisions.insert((id, number), Revision { uploaded: now, summary: upload.summary })
-  @files.insert((id, number), upload.file)
+  @files.insert((id, number), upload.row)
   number
 }
 
@@ -120,13 +123,22 @@ pub State is saved_state.Stored {
       tx.keeps_rule("a revision is added with its file, as its plan's latest", nothing_is_loose)
     proved require is_whole
 
+    none_is_plain = files.all_changes(before.files, (_, _, saved) => {
+      saved is some(row) and packing.is_packed(row)
+    })
+
+    is_packed = tx.keeps_rule("a file is packed when it's saved", none_is_plain)
+    proved require is_packed
+
     if not tx.skips_proof {
       proved require if before.has_no_gaps() { after.has_no_gaps() }
 
       // This one is only proved, since reading the file again would hold up every other writer.
       proved require every key: (Text, Int) {
         if before.revisions.row(key) is none and revisions.row(key) is some(added) {
-          files.row(key) is some(file) and summary_of(file) == added.summary
+          files.row(key) is some(row)
+            and packing.unpack(row) is some(file)
+            and summary_of(file) == added.summary
         }
       }
     }

@@ -3,8 +3,10 @@ import ./samples { device, example, hub, plan_of }
 import ./tree { Tree }
 
 fn upload_named(name: Str) -> Upload {
-  Upload.of(example.replace("Test bench", name)) catch _ { panic("the example is a tree") }
+  Upload.of(example.replace("Test bench", name), seed: 1) catch _ { panic("the example is a tree") }
 }
+
+fn new_row() -> Text { packing.pack("new", seed: 1) }
 
 fn revision_named(name: Str) -> Revision {
   Revision { uploaded: Moment.epoch(), summary: upload_named(name).summary }
@@ -26,11 +28,12 @@ fn rule_broken_by(change: fn(edit State)) -> Text {
 const kept = "a revision is never changed or removed"
 const numbered = "a plan's number goes up by one, to a stored revision"
 const whole = "a revision is added with its file, as its plan's latest"
+const packed = "a file is packed when it's saved"
 
 // Stores a revision and its file, and leaves the plan's number as it is.
 fn State.put_rows(edit self, id: Str, number: Int) {
   @revisions.put((id, number), revision_named("new"))
-  @files.put((id, number), "new")
+  @files.put((id, number), new_row())
 }
 
 test "a revision can be added to a plan, or start one" {
@@ -41,7 +44,7 @@ test "a revision can be added to a plan, or start one" {
 }
 
 test "a file is never changed or removed" {
-  expect rule_broken_by(state => state.files.put(("a", 1), "new")) == kept
+  expect rule_broken_by(state => state.files.put(("a", 1), new_row())) == kept
   expect rule_broken_by(state => state.files.remove(("a", 1))) == kept
 }
 
@@ -65,13 +68,21 @@ test "a plan's numbers start at 1, and skip none" {
 }
 
 test "a file isn't stored without its revision, or a revision without its file or its plan" {
-  expect rule_broken_by(state => state.files.put(("a", 3), "new")) == whole
+  expect rule_broken_by(state => state.files.put(("a", 3), new_row())) == whole
   expect rule_broken_by(state => state.put_rows("a", 3)) == whole
   expect rule_broken_by(state => state.put_rows("b", 1)) == whole
   expect rule_broken_by(state => {
     state.revisions.put(("a", 3), revision_named("new"))
     state.plans.put("a", 3)
   }) == whole
+}
+
+test "a plain file isn't saved" {
+  expect rule_broken_by(state => {
+    state.put_rows("a", 3)
+    state.plans.put("a", 3)
+    state.files.put(("a", 3), example)
+  }) == packed
 }
 
 test "a summary counts each kind of violation" {
@@ -92,8 +103,8 @@ test "an upload has its own file's summary, and a file that isn't a tree makes n
     paths_too_deep: 2,
   }
 
-  expect Upload.of(file) == Upload { file, summary }
-  expect Upload.of(each("", example.replace(`"port": 3`, `"port": 2`))) fails _
+  expect Upload.of(file, seed: 1) == Upload { row: packing.pack(file, seed: 1), summary }
+  expect Upload.of(each("", example.replace(`"port": 3`, `"port": 2`)), seed: 1) fails _
 }
 
 fn is_on_disk<K: store.SavedKey, V: Copy + Owned + store.DiskRow>(

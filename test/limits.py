@@ -6,6 +6,7 @@ import http.client
 import json
 import os
 import random
+import string
 import subprocess
 
 PORT = int(os.environ["PORT"])
@@ -89,6 +90,19 @@ def drawn_repetitive_plan(number):
     return desk(number, models).replace('"parts"', f'{blanks}"parts"')
 
 
+def random_plan(number):
+    """The other extreme, whose row is as large as any."""
+    return desk(number, random_models())
+
+
+@functools.cache
+def random_models():
+    rng = random.Random(1)
+    letters = string.ascii_letters + string.digits + "!#$%&()*+,-./:;<=>?@[]^_{|}~"
+    names = ("".join(rng.choices(letters, k=64)) for _ in range(10_000))
+    return "".join(f',{{"name":"{name}","ports":1,"delay_ps":0}}' for name in names)
+
+
 @functools.cache
 def plan_with_most_parts(number):
     devices = [
@@ -136,4 +150,5 @@ check_data_outgrows_memory(plan_with_most_parts, 250, memory="64M", less_memory=
 check_data_outgrows_memory(padded_plan, 900, memory="128M", less_memory="96M")
 check_data_outgrows_memory(escaped_plan, 900, memory="128M", less_memory="96M")
 check_data_outgrows_memory(drawn_repetitive_plan, 900, memory="64M", less_memory="48M")
+check_data_outgrows_memory(random_plan, 300, memory="128M", less_memory="96M")
 check_limit_is_per_address()
