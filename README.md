@@ -70,6 +70,10 @@ Give the server 1 GB of memory or more (`STET_MEMORY` sets its limit), which lea
 large reports at once. Storing plans needs under 128 MB of it, however many there are and whatever is
 in their files.
 
+The first start on the data of a release that didn't pack its files packs them, before it serves.
+That takes about a second for each GB of padded files, and ten for others, and may briefly use a few
+hundred MB. Earlier releases can't start on the data afterward, so take a backup if you may go back.
+
 ## What's proved, and what's tested
 
 **Proved, from a file to its report:**
@@ -106,7 +110,7 @@ reading it back.
 
 **Proved for every route that saves,** including any that's added later:
 
-- No stored revision or file is changed or removed.
+- No stored revision or file is changed or removed, except that a plain file may be packed.
 - A plan's revisions are numbered from 1 to its latest with no gap, each has its file, and no file
   is stored without a revision.
 - Each file is packed when it's saved, which means compressed and scrambled (src/packing.stet says
@@ -142,4 +146,5 @@ such as a step of 1. The proofs are about this build, and don't look at what an 
   faults and other uploads at the same time.
 - That plans can still be uploaded and read once there are more than would fit in memory,
   whether their files are ordinary, repetitive or random.
+- That an earlier release's files all get packed, even after a kill.
 - The refusals' wording, the pages of long lists, and the limits on size, rate and disk.

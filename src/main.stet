@@ -11,6 +11,7 @@ import server/saved_state_disk
 import ./layout
 import ./routes
 import ./state { database }
+import ./upgrade
 
 fn add_routes(edit router: http.Router<()>) {
   routes.add_routes(edit router)
@@ -27,6 +28,7 @@ fn main() {
   // Check the settings first, since opening the data may upgrade it, and that can't be undone.
   http_config.validate(host)
   with saved_state.Store = saved_state_disk.open(database) {
+    upgrade.pack_plain_files()
     cores.each(config.core_count(port), _ => {
       http.serve(
         host,

@@ -36,6 +36,9 @@ pub fn pack(file: Str, seed: u64) -> Text {
 
 // The file as it was uploaded, or none if the row is damaged.
 pub fn unpack(row: Str) -> Text? {
+  claim if not is_packed(row) { result == row }
+  claim never panics
+
   bytes = try codec.from_base64(row.strip_prefix(mark) else return row)
   seed = try bytes.le64(0)
   compressed = scrambled(bytes[seed_bytes..], seed)

@@ -58,6 +58,9 @@ pub fn Upload.of(file: Str, seed: u64) -> Upload {
 
 pub data Revision { uploaded: Moment, summary: Summary }
 
+// How far the plain files of an earlier release have been packed, in the order of their keys.
+pub type Progress = through(plan_id: Text, number: Int) | finished
+
 // The tables are on disk, since nothing is ever deleted from them.
 pub type State {
   // The number of each plan's latest revision, by the plan's id. A plan's first revision is 1.
@@ -66,6 +69,8 @@ pub type State {
   // These two are by plan id and revision number. A file's row unpacks to what was uploaded.
   pub revisions: store.Table<(Text, Int), Revision, store.OnDisk> = store.Table(),
   pub files: store.Table<(Text, Int), Text, store.OnDisk> = store.Table(),
+
+  pub packing_progress: Progress = :through("", 0),
 }
 
 pub State is store.Tables
@@ -95,13 +100,37 @@ pub fn State.add_revision(edit self, id: Str, upload: Upload, now: Moment) -> In
   number
 }
 
+// One change's share of the files, which it holds in memory until it's saved.
+const files_at_once = 200
+const bytes_at_once = 2_000_000
+
+// Packs any plain files among the next few. Returns false if there were no more to look at.
+pub fn State.pack_next_files(edit self) -> Bool {
+  :through(plan_id, number) = @packing_progress else return false
+  keys = @revisions.all().after((plan_id, number)).limit(files_at_once).keys()
+  var bytes = 0
+  for key in keys {
+    row = @files.get(key) else panic("a revision has its file")
+    if not packing.is_packed(row) { @files.put(key, packing.pack(row, packing.new_seed())) }
+    @packing_progress = :through(key.0, key.1)
+    bytes += row.size
+    if bytes >= bytes_at_once { break }
+  }
+
+  not keys.is_empty()
+}
+
 pub State is saved_state.Stored {
   fn rules(before: State, after: State, edit tx: Tx) {
-    State { plans, revisions, files } = after
+    State { plans, revisions, files, packing_progress: _ } = after
 
     nothing_is_lost = plans.all_changes(before.plans, (_, _, latest) => latest is not none)
       and revisions.all_old_rows(before.revisions, _ => false)
-      and files.all_old_rows(before.files, _ => false)
+      and files.all_changes(before.files, (_, was, saved) => {
+        // The one edit that's allowed is to pack a plain file.
+        file = was else return true
+        not packing.is_packed(file) and saved is some(row) and packing.unpack(row) == file
+      })
 
     is_kept = tx.keeps_rule("a revision is never changed or removed", nothing_is_lost)
     proved require is_kept

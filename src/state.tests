@@ -12,13 +12,15 @@ fn revision_named(name: Str) -> Revision {
   Revision { uploaded: Moment.epoch(), summary: upload_named(name).summary }
 }
 
-// Returns the rule that `change` breaks, in a store that has two revisions of the plan "a".
+// Returns the rule that `change` breaks, in a store that has two revisions of the plan "a". The
+// first one's file isn't packed.
 fn rule_broken_by(change: fn(edit State)) -> Text {
   var before = State {}
   for name in ["first", "second"] {
     _ = before.add_revision("a", upload_named(name), Moment.epoch())
   }
 
+  before.files.put(("a", 1), "plain")
   var after = copy before, tx = saved_state.fake_tx("", Moment.epoch())
   change(edit after)
   saved_state.run_rules(before, after, edit tx)
@@ -44,8 +46,32 @@ test "a revision can be added to a plan, or start one" {
 }
 
 test "a file is never changed or removed" {
-  expect rule_broken_by(state => state.files.put(("a", 1), new_row())) == kept
-  expect rule_broken_by(state => state.files.remove(("a", 1))) == kept
+  number = each(1, 2)
+  expect rule_broken_by(state => state.files.put(("a", number), new_row())) == kept
+  expect rule_broken_by(state => state.files.remove(("a", number))) == kept
+}
+
+test "a plain file may be packed, but only with the same text" {
+  (file, rule) = each(("plain", "none"), ("other", kept))
+  expect rule_broken_by(state => state.files.put(("a", 1), packing.pack(file, seed: 1))) == rule
+}
+
+test "every plain file gets packed, in several changes, and keeps its text" {
+  (count, size) = each((450, 0), (6, 1_000_000))
+  keys = List.filled_by(count, i => ("plan {i % 3}", 1 + i / 3))
+  var state = State {}, changes = 0
+  for i, key in keys {
+    file = "file {i}".pad_end(size)
+    state.revisions.put(key, revision_named("old"))
+    state.files.put(key, if i == 4 { packing.pack(file, seed: 1) } else { file })
+  }
+
+  while state.pack_next_files() { changes += 1 }
+  expect changes == 3
+  for i, key in keys {
+    row = state.files.get(key) else panic("it was stored")
+    expect packing.is_packed(row) and packing.unpack(row) == "file {i}".pad_end(size)
+  }
 }
 
 test "a revision is never changed or removed, and nor is its plan" {
@@ -116,6 +142,6 @@ fn is_on_disk<K: store.SavedKey, V: Copy + Owned + store.DiskRow>(
 // Nothing is ever deleted, so a table in memory would one day leave no room for reports. This
 // doesn't compile if State has such a table, or a field that isn't named here.
 test "every table is on disk" {
-  State { plans, revisions, files } = State {}
+  State { plans, revisions, files, packing_progress: _ } = State {}
   expect is_on_disk(plans) and is_on_disk(revisions) and is_on_disk(files)
 }

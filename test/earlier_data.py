@@ -4,23 +4,62 @@
 The build of commit 833a83d wrote data/padded-store.tar.xz. It has one plan, whose 600 revisions are
 `padded_plan(0)` to `padded_plan(599)`.
 """
+import os
 import pathlib
 import re
+import subprocess
 import tarfile
+import time
 
 from helpers import call, padded_plan, random_plan, running, upload
 
-with tarfile.open(pathlib.Path(__file__).parent / "data/padded-store.tar.xz") as archive:
-    archive.extractall(filter="data")
 
-with running(DATA="data", STET_MEMORY="128M") as client:
-    revisions = re.search(r"/plans/[^/]+/revisions", call(client, "GET", "/")[2])[0]
+def earlier_data(folder):
+    with tarfile.open(pathlib.Path(__file__).parent / "data/padded-store.tar.xz") as archive:
+        archive.extractall(folder, filter="data")
+    return {"DATA": f"{folder}/data", "STET_MEMORY": "128M"}
 
-    # These make the store merge its new rows with the old ones.
-    for number in range(200):
-        status = upload(client, random_plan(number))[0]
-        assert status == 303, f"{status} after {number} files"
 
-    for number in range(600):
-        file = call(client, "GET", f"{revisions}/{number + 1}/plan.json")[2]
-        assert file == padded_plan(number), number
+def revisions_address(client):
+    return re.search(r"/plans/[^/]+/revisions", call(client, "GET", "/")[2])[0]
+
+
+def unreadable_files(client, revisions):
+    """Returns the status of each file that doesn't come back as it was sent."""
+    replies = (call(client, "GET", f"{revisions}/{n + 1}/plan.json") for n in range(600))
+    return [status for n, (status, _, file) in enumerate(replies) if file != padded_plan(n)]
+
+
+def kill_while_packing(settings):
+    env = {**os.environ, **settings}
+    with subprocess.Popen([os.environ["PROGRAM"]], env=env, stderr=subprocess.PIPE) as server:
+        try:
+            next(line for line in server.stderr if b"packing" in line or b"listening" in line)
+            time.sleep(0.3)
+        finally:
+            server.kill()
+
+
+def check_old_files_fit():
+    settings = earlier_data("whole")
+    kill_while_packing(settings)
+    with running(**settings) as client:
+        revisions = revisions_address(client)
+        # These make the store merge its new rows with the old ones.
+        for number in range(200):
+            status = upload(client, random_plan(number))[0]
+            assert status == 303, f"{status} after {number} files"
+        assert unreadable_files(client, revisions) == []
+
+
+def check_damage_costs_one_file():
+    settings = earlier_data("damaged")
+    with open("damaged/data/store/9537843751.table", "r+b") as table:
+        table.seek(100_000)
+        table.write(b"damage")
+    with running(**settings) as client:
+        assert unreadable_files(client, revisions_address(client)) == [500]
+
+
+check_old_files_fit()
+check_damage_costs_one_file()
