@@ -407,9 +407,41 @@ test "another site's form can't upload a plan" {
   })
 }
 
-test "an upload of over a megabyte is refused" {
+fn upload_as(file_name: Str, path: Str, file: [u8]) -> Reply {
+  send_form(anonymous(), path, multipart.encode([
+    :file("plan", file_name, "application/json", file),
+  ]))
+}
+
+// Desk with no blanks, filled with unused hub models and a longer name until it has `size` bytes.
+fn desk_of_size(size: Int) -> Text {
+  compact = desk.replace(" ", "")
+  unused = `{"name":"m00000","ports":1,"delay_ps":0},`
+  room = size - compact.size
+  models = List.filled_by(room / unused.size, i => unused.replace("00000", i.zero_pad(5)))
+  compact
+    .replace(`"hub_models":[`, `"hub_models":[` + models.join(""))
+    .replace("Desk", "Desk" + "k".repeat(room % unused.size))
+}
+
+test "a file of 1,000,000 bytes is stored, and so is its mended file, but not one more byte" {
   with_server(() => {
-    expect upload("/plans", example.pad_end(1_000_000)).status() == 413
+    file = desk_of_size(1_000_000)
+    expect file.size == 1_000_000
+    reply = upload_as("n".repeat(255), "/plans", file)
+    expect reply.status() == 303
+    first = reply.header("location")
+    expect rows_of(anonymous().get("{first}/mend").body, "changes")
+      == ["camera|desk|9,001 mm|8,615 mm"]
+
+    address = first.trim_suffix("/1")
+    mended = anonymous().get("{first}/mended.json").body
+    expect upload_as("plan revision 1 mended.json", address, mended).header("location")
+      == "{address}/2"
+    expect anonymous().get("{address}/2").contains("Accepted")
+
+    for path in ["/plans", address] { expect upload_as("p", path, "{file} ").status() == 413 }
+    expect stored_revisions() == 2
   })
 }
 
