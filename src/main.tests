@@ -445,6 +445,32 @@ test "a file of 1,000,000 bytes is stored, and so is its mended file, but not on
   })
 }
 
+type FileName = Text where 1 <= it.size <= 255 and not it.chars.any(c => c.is_unsafe_to_print())
+type Gap = Int where 0 <= it <= 1_000
+type NoteBytes = Int where 0 <= it <= 100_000
+
+test "only the file's own size decides whether it's too large" (
+  file_name: FileName,
+  gap: Gap,
+  note_bytes: NoteBytes,
+) {
+  set_time_limit(120s)
+  with_server(() => {
+    for path in ["/plans", "{start_plan()}/revisions"] {
+      for (size, status) in [(1_000_000 - gap, 303), (1_000_001 + gap, 413)] {
+        form = multipart.encode([
+          :field("note", "n".repeat(note_bytes)),
+          :file("plan", file_name, "application/json", desk.pad_end(size)),
+        ])
+
+        expect send_form(anonymous(), path, form).status() == status
+      }
+    }
+
+    expect stored_revisions() == 3
+  })
+}
+
 // A plan as the model keeps it, with its revisions from first to last.
 data Kept { address: Text, revisions: List<Drawn> }
 

@@ -1,7 +1,7 @@
 import ./mend { Mend }
 import ./model { PartCount }
 import ./report { Report }
-import ./samples { rig }
+import ./samples { desk, rig }
 
 fn mended(file: Str, room: Size = 1_000_000) -> Text? {
   tree = Tree.of(plan.parse(file))
@@ -48,4 +48,11 @@ test "a drawn plan's mended file is the same plan, with the fewest cables shorte
     expect json.equals(written, drawn.with_lengths(changes).file())
     expect written.size <= drawn.file().size
   }
+}
+
+test "no name makes a file with no blanks grow when it's mended" (name: plan.Name) {
+  // Only what JSON insists on is escaped, so no spelling of the name is shorter.
+  written = name.replace(`\`, `\\`).replace(`"`, `\"`)
+  file = desk.replace(" ", "").replace("Desk", written)
+  expect mended(file, room: 0)?.size == file.size
 }
