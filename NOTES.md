@@ -26,6 +26,7 @@ None.
 14. Every length that a mend changes is a multiple of my plan's step.
 15. A plan that gives no step, including one already stored, gets the same mend as before there were
     steps.
+16. A mended file is never refused for its size.
 
 ## Other rules
 
@@ -50,6 +51,8 @@ None.
 - Lists show 50 entries, newest first. The home page goes by when a plan was started, so a revision
   doesn't move it up.
 - A plan is listed under the name in its latest revision. Two plans may have the same name.
+- The limit of 1,000,000 bytes counts the file alone. The rest of its form, such as the file's name,
+  may take as much again, and an upload of over 2,000,000 bytes in all gets 413.
 - The hourly limit counts new plans, revisions and refused files together. Past it, an upload gets
   429.
 - Nothing can be deleted. Uploading the same file again makes another revision, unless its
@@ -75,6 +78,6 @@ None.
 - With no mend, the page lists just the paths that are over the budget with every cable as short as
   its minimum and the step allow, and `mended.json` gets 409.
 - A mend ignores depth. For a plan that's too deep, its page warns that it will still be rejected.
-- `mended.json` has just the fields of the uploaded file, in their order. It's indented, unless that
-  would leave it too large to upload.
+- `mended.json` has just the fields of the uploaded file, in their order. It's indented, unless it
+  would then have over 990,000 bytes.
 - The mend's page and file store nothing, and answer within two seconds for any plan.

@@ -62,9 +62,10 @@ A part may give `min_cable_mm`, the shortest cable that would reach it, from 0 t
 if it's left out. Every new length in a mend is a multiple of it, and still no less than the cable's
 minimum. A cable that the mend doesn't change keeps its length. The step never changes a report.
 
-An upload may have 1 MB and 2,000 parts, and a name 64 bytes. A cable may be 1,000 km long and take
-1 µs a meter, and a hub may take 1 s. One address may make 1,000 uploads an hour. Plans are kept on
-disk, and uploads get 507 once it's full.
+A file may have 1,000,000 bytes, whatever it's called, and a larger one gets 413. A plan may have
+2,000 parts, and a name 64 bytes. A cable may be 1,000 km long and take 1 µs a meter, and a hub may
+take 1 s. One address may make 1,000 uploads an hour. Plans are kept on disk, and uploads get 507
+once it's full.
 
 Give the server 1 GB of memory or more (`STET_MEMORY` sets its limit), which leaves room for many
 large reports at once. Storing plans needs under 128 MB of it, however many there are and whatever is

@@ -445,6 +445,18 @@ test "a file of 1,000,000 bytes is stored, and so is its mended file, but not on
   })
 }
 
+test "a mended file is only indented if it then has at most 990,000 bytes" {
+  with_server(() => {
+    // Indenting takes each unused model from 41 bytes to 75.
+    for (size, is_indented) in [(541_000, true), (542_000, false)] {
+      address = upload("/plans", desk_of_size(size)).header("location")
+      mended = anonymous().get("{address}/mended.json").body
+      expect 985_000 < json.pretty(json.parse(mended).tree().json()).size < 1_000_000
+      expect mended.has('\n') == is_indented
+    }
+  })
+}
+
 type FileName = Text where 1 <= it.size <= 255 and not it.chars.any(c => c.is_unsafe_to_print())
 type Gap = Int where 0 <= it <= 1_000
 type NoteBytes = Int where 0 <= it <= 100_000

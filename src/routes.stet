@@ -19,8 +19,11 @@ import ./report_page
 import ./report_sheet
 import ./state { Upload, database }
 
-// An upload's limit includes the form around its file, which takes far less than this.
-const form_bytes = 10_000
+// The most that an upload may have besides its file. A browser's form needs far less.
+const max_form_bytes = 1_000_000
+
+// A mended file is only indented up to this size. Changing it would change revisions' downloads.
+const max_indented_bytes = 990_000
 
 type Uploads {}
 Uploads is http.Limit { rate = rate.Rate { name: "uploads", n: 1_000, per: 1h } }
@@ -33,7 +36,7 @@ pub fn add_routes(edit router: http.Router<()>) {
   router.read("GET /plans/:id/revisions/:number/plan.json", download_plan)
   router.read("GET /plans/:id/revisions/:number/mend", show_mend)
   router.read("GET /plans/:id/revisions/:number/mended.json", download_mended)
-  router.with(http.Options { max_body: max_file_bytes }, uploads => {
+  router.with(http.Options { max_body: max_file_bytes + max_form_bytes }, uploads => {
     uploads.write("POST /plans", add_plan)
     uploads.write("POST /plans/:id/revisions", add_revision)
   })
@@ -132,8 +135,7 @@ fn download_mended(_: Anyone, request: Request, id: Str, number: Int) -> Respons
   request.compute(() => {
     report = check_stored(file).report
     :lengths(lengths) = Mend.of(report) else fail error.new(409, mend_page.no_mend(report.tree.bus))
-    room = max_file_bytes - form_bytes
-    mended = mended_file.write(file, report.tree, lengths, room) catch _ {
+    mended = mended_file.write(file, report.tree, lengths, max_indented_bytes) catch _ {
       panic("a stored file can be read")
     }
 
@@ -163,6 +165,10 @@ fn add_revision(_: Anyone<Uploads>, request: Request, id: Str, form: multipart.F
 // With no `plan_id`, this starts a new plan.
 fn store_upload(request: Request, form: multipart.Form, plan_id: Str?) -> Response {
   sent = form.file("plan") else fail error.bad_request("Choose a plan file to upload.")
+  if sent.content.size > max_file_bytes {
+    fail error.new(413, "A plan file may have at most 1,000,000 bytes.")
+  }
+
   file = sent.content.utf8() else fail error.new(422, "A plan file has to be UTF-8 text.")
   seed = packing.new_seed()
   upload = match request.compute(() => check_upload(file, seed)) {

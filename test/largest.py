@@ -12,7 +12,7 @@ import urllib.request
 
 URL = os.environ["URL"]
 MAX_PARTS = 2000
-MAX_BODY = 1_000_000
+MAX_FILE = 1_000_000
 opener = urllib.request.build_opener(urllib.request.ProxyHandler({}))
 
 
@@ -61,7 +61,7 @@ def broom(hubs, models):
 
 
 def check(url, hubs, models):
-    file = broom(hubs, models).ljust(MAX_BODY - 200)
+    file = broom(hubs, models).ljust(MAX_FILE)
     status, report, page = upload(url, file)
     leaves = max(MAX_PARTS - hubs, 1)
     assert status == 200, page
@@ -138,7 +138,7 @@ def check_mends():
 
     # Every cable changes, and the file is too large to indent.
     full = hub_tree(lambda i: i - 1, lambda _: 10**9, budget=0, models=4_615)
-    assert len(compact(full)) > MAX_BODY - 2_000
+    assert len(compact(full)) > MAX_FILE - 2_000
     assert check_mend(full) == [0] * MAX_PARTS
 
     # On one path, the longest cables are the ones to cut.
