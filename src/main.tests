@@ -290,6 +290,45 @@ test "with a step and no mend, the page and the 409 don't blame the minimums alo
   })
 }
 
+// Desk in steps of 1,000 mm, with a minimum for its camera.
+fn stepped_desk(minimum_mm: Int) -> Text {
+  with_step(desk, "1000").replace("9001", "9001, \"min_cable_mm\": {minimum_mm}")
+}
+
+test "with no mend, the page says if leaving out the step would give one" {
+  with_server(() => {
+    camera = "root → desk → camera|72,000 ps"
+    lamp =
+      `}, {"name": "lamp", "parent": "desk", "port": 3, "cable_mm": 9500, "min_cable_mm": 9500}]}`
+    (file, stuck, is_told) = each(
+      (stepped_desk(8_500), camera, true),
+      (stepped_desk(8_615), camera, true),
+      (stepped_desk(8_616), camera, false),
+      (stepped_desk(8_500).replace("}]}", lamp), "{camera}, root → desk → lamp|74,600 ps", false),
+    )
+
+    address = upload("/plans", file).header("location")
+    page = anonymous().get("{address}/mend")
+    expect page.contains("There's no mend") and rows_of(page.body, "stuck").join(", ") == stuck
+    expect page.contains("cut to any length would mend") == is_told
+    expect page.contains("cable_step_mm") == is_told
+
+    download = anonymous().get("{address}/mended.json")
+    expect download.status() == 409 and not download.contains("cable_step_mm")
+
+    stepless = upload("/plans", file.replace(`"cable_step_mm": 1000,`, "")).header("location")
+    expect anonymous().get("{stepless}/mended.json").status() == if is_told { 200 } else { 409 }
+  })
+}
+
+test "with a mend in steps, the page doesn't suggest leaving out the step" {
+  with_server(() => {
+    page = anonymous().get("{upload("/plans", stepped_desk(8_000)).header("location")}/mend")
+    expect rows_of(page.body, "changes") == ["camera|desk|9,001 mm|8,000 mm"]
+    expect not page.contains("any length") and not page.contains("cable_step_mm")
+  })
+}
+
 test "a revision of an unknown plan is refused" {
   with_server(() => {
     expect upload("/plans/none/revisions", example).status() == 404
