@@ -1,4 +1,4 @@
-import ./model { PartCount }
+import ./model { Drawn, PartCount }
 import ./samples { desk, rig, with_step }
 import ./scraping { rows_of }
 
@@ -62,4 +62,24 @@ test "a drawn plan's page agrees with the model" (seed: Int, size: PartCount) {
     new_mm = try changes.get(piece.name)
     some("{piece.name}|{piece.parent}|{piece.cable_mm.with_commas()} mm|{new_mm.with_commas()} mm")
   })
+}
+
+type FewParts = Int where 1 <= it <= 8
+
+test "the page suggests leaving out the step just when that would give a plan its first mend" (
+  seed: Int,
+  size: FewParts,
+) {
+  stepped = model.draw_with_step(seed, size)
+  stepless = Drawn { ..stepped, step_mm: none }
+
+  // The answer changes at the least delays that cables can reach, with the step and without it.
+  edges = [stepped, stepless].map(drawn => drawn.budget_ps - drawn.at_minimums().margin_ps())
+  for budget_ps in edges.flat_map(least_ps => [max(least_ps - 1, 0), least_ps]) {
+    with_steps = Drawn { ..stepped, budget_ps }
+    without = Drawn { ..stepless, budget_ps }
+    expect page_for(with_steps.file()).contains("cable_step_mm")
+      == (with_steps.fewest_changes() is none and without.fewest_changes() is not none)
+    expect not page_for(without.file()).contains("cable_step_mm")
+  }
 }
