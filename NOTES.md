@@ -27,6 +27,8 @@ None.
 15. A plan that gives no step, including one already stored, gets the same mend as before there were
     steps.
 16. A mended file is never refused for its size.
+17. I'm told that leaving out the step would give a mend exactly when my plan has none and that would
+    give it one.
 
 ## Other rules
 
@@ -76,7 +78,8 @@ None.
 - A revision always gets the same mend. No cable that it changes could be one step longer. Where
   changed cables share a path, the one nearer the root keeps as much as it can.
 - With no mend, the page lists just the paths that are over the budget with every cable as short as
-  its minimum and the step allow, and `mended.json` gets 409.
+  its minimum and the step allow, and `mended.json` gets 409. Only the page speaks of leaving out
+  the step.
 - A mend ignores depth. For a plan that's too deep, its page warns that it will still be rejected.
 - `mended.json` has just the fields of the uploaded file, in their order. It's indented, unless it
   would then have over 990,000 bytes.

@@ -61,6 +61,8 @@ A part may give `min_cable_mm`, the shortest cable that would reach it, from 0 t
 `bus` may also give `cable_step_mm`, the step that cables are made in, from 1 to 1,000,000,000. It's 1
 if it's left out. Every new length in a mend is a multiple of it, and still no less than the cable's
 minimum. A cable that the mend doesn't change keeps its length. The step never changes a report.
+If a plan has no mend, but would have one with cables cut to any length, the mend's page says so.
+Leave out `cable_step_mm` to see that mend.
 
 A file may have 1,000,000 bytes, whatever it's called, and a larger one gets 413. A plan may have
 2,000 parts, and a name 64 bytes. A cable may be 1,000 km long and take 1 µs a meter, and a hub may
@@ -102,8 +104,9 @@ hundred MB. Earlier releases can't start on the data afterward, so take a backup
 - No mend that keeps to the minimums and the step could change fewer cables, and no changed cable
   could be one step longer.
 - There's no mend only if some path is over the budget with every cable as short as its minimum and
-  the step allow. Exactly those paths are then listed, each with its delay at those lengths. A
-  smaller step might still give a mend.
+  the step allow. Exactly those paths are then listed, each with its delay at those lengths.
+- Asked whether cables cut to any length would mend a plan, the program says yes exactly when they
+  would.
 - No plan makes the search for a mend panic.
 
 That `mended.json` differs from the plan only in its cables' lengths is checked on every call, by
@@ -137,6 +140,8 @@ such as a step of 1. The proofs are about this build, and don't look at what an 
   depth. These are compared with the same model.
 - That the new lengths in `mended.json` are the mend's.
 - That the mend's page gives the step, and that the step changes no report page, CSV or list.
+- That the page suggests leaving out the step just when there's no mend and that would give one. This
+  is compared with the model too.
 - That a plan with no step gets the same mend as before there were steps. The mends of 400 drawn
   plans were recorded then, and are compared.
 - That a mended file can be written and fits in an upload, that a revision's mend stays the same,

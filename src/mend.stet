@@ -108,6 +108,35 @@ pub fn Mend.of(report: Report) -> Mend {
   :lengths(given_back(tree, fewest_cuts(tree)))
 }
 
+// What `is_mend` would say of the same plan, if it gave no step.
+spec fn is_mend_without_step(tree: Tree, lengths: [Millimeters]) -> Bool {
+  lengths.size == tree.nodes.size and every at, node in tree.nodes {
+    may_be(node.part, Bus { ..tree.bus, cable_step_mm: 1 }, lengths[at])
+      and is_in_time(tree, lengths, at)
+  }
+}
+
+// Whether cables that are cut to any length would mend the plan.
+pub fn exists_without_step(tree: Tree) -> Bool {
+  claim result == any lengths: List<Millimeters> { is_mend_without_step(tree, lengths) }
+  claim never panics
+
+  stepless = Bus { ..tree.bus, cable_step_mm: 1 }
+  shortest = tree.nodes.map(node => node.part.shortest_mm(stepless))
+  is_mended =
+    timing.delays_fs(tree, shortest).all(delay_fs => delay_fs.ceil_div(1_000) <= tree.bus.budget_ps)
+  prove is_mended == is_mend_without_step(tree, shortest)
+  prove every other: List<Millimeters> {
+    every end in 0..tree.nodes.size {
+      if is_mend_without_step(tree, other) { is_in_time(tree, shortest, end) }
+    }
+  } by {
+    timing.shorter_is_faster(tree, shortest, other, end)
+  }
+
+  is_mended
+}
+
 fn shortest_lengths(tree: Tree) -> List<Millimeters> {
   claim result.size == tree.nodes.size
   claim every at, node in tree.nodes {

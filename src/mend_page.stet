@@ -73,10 +73,18 @@ fn change_row(node: Node, new_mm: Millimeters) -> Html {
 fn stuck_table(tree: Tree, stuck: [Stuck]) -> Html {
   """
     <p>{no_mend(tree.bus)} The budget is {ps(tree.bus.budget_ps)}.</p>
-    <h2>Paths that can't be mended: {stuck.size}</h2>
+    {cut_to_length_note(tree)}<h2>Paths that can't be mended: {stuck.size}</h2>
     <table id="stuck">
     <tr><th>Path<th class="number">Least delay
     {stuck.map(each => stuck_row(tree, each))}</table>
+    """
+}
+
+// This is for a plan that has no mend.
+fn cut_to_length_note(tree: Tree) -> Html {
+  if not mend.exists_without_step(tree) { return "" }
+  """
+    <p><b>Cables cut to any length would mend this plan.</b> Leaving out cable_step_mm shows how.</p>
     """
 }
 
