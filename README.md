@@ -23,6 +23,12 @@ Then open http://127.0.0.1:8080, or upload the example and fetch its violations:
 folder for its data (`data` by default). **There are no accounts,** so anyone who can reach it can
 read every plan and add to it.
 
+**If you serve a network, set `HOSTS`** to the server's own names or addresses, with commas between
+them and no ports, as in `HOSTS=192.168.1.5`. Without it, another page on the local network, such
+as `http://wiki` or `http://192.168.1.9:3000`, can make its visitors' browsers upload plans and
+revisions, and those are stored for good. With it, such an upload gets 403. A page on another port of
+a listed name can still upload, so list only names whose pages you trust.
+
 | Address | What it does |
 |-|-|
 | `GET /` | Lists the plans |
@@ -153,4 +159,5 @@ such as a step of 1. The proofs are about this build, and don't look at what an 
 - That plans can still be uploaded and read once there are more than would fit in memory,
   whether their files are ordinary, repetitive or random.
 - That an earlier release's files all get packed, even after a kill.
+- That `HOSTS` keeps other pages from uploading.
 - The refusals' wording, the pages of long lists, and the limits on size, rate and disk.

@@ -446,6 +446,24 @@ test "another site's form can't upload a plan" {
   })
 }
 
+test "HOSTS keeps a page on another local machine from uploading" {
+  (hosts, origin, status) = each(
+    ("192.168.1.5", "http://192.168.1.5:8080", 303),
+    ("192.168.1.5", "http://wiki", 403),
+    ("192.168.1.5", "http://192.168.1.9:3000", 403),
+    // README.md warns of these.
+    ("192.168.1.5", "http://192.168.1.5:3000", 303),
+    ("", "http://wiki", 303),
+    ("", "http://192.168.1.9:3000", 303),
+  )
+
+  scenarios.run(main, settings: if hosts == "" { [] } else { ["HOSTS={hosts}"] }, () => {
+    browser = anonymous().with_header("host", "192.168.1.5:8080").with_header("origin", origin)
+    expect send_form(browser, "/plans", form_with(desk)).status() == status
+    expect stored_revisions() == if status == 303 { 1 } else { 0 }
+  })
+}
+
 fn upload_as(file_name: Str, path: Str, file: [u8]) -> Reply {
   send_form(anonymous(), path, multipart.encode([
     :file("plan", file_name, "application/json", file),
