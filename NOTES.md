@@ -38,7 +38,8 @@ None.
   every verdict.
 - There are no quotas. Only uploads are limited, so a caller who asks for many large reports without
   reading them can make other reports get 503, until seconds after they stop.
-- The CSV is for spreadsheets, so a name such as `007` or `=x` gets a `'` before it.
+- The CSV is for spreadsheets, so it can put a `'` before a name, as in `'007` and `'=x`, or inside
+  one, as in `PSU,'-12V`. README.md says where.
 - A delay that equals the budget is within it, and so is a depth that equals the tier limit.
 - A hub with nothing plugged into it is a leaf. Its own delay and tier count toward its path.
 - If several cables or hubs on a path are equally slow, the one nearest the root is blamed.

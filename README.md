@@ -83,6 +83,18 @@ The first start on the data of a release that didn't pack its files packs them, 
 That takes about a second for each GB of padded files, and ten for others, and may briefly use a few
 hundred MB. Earlier releases can't start on the data afterward, so take a backup if you may go back.
 
+## Names in the CSV
+
+The CSV is for spreadsheets, so it adds a `'` wherever one might run a name as a formula or change it.
+A search of the CSV for such a name can miss it. The pages and the JSON downloads have no such mark.
+
+- **Inside a name,** in the `leaf`, `path` and `contributor` columns, it goes before an `=`, `+`, `-`
+  or `@` that follows a comma or a semicolon, even with quotes between them. So `PSU,-12V` is written
+  as `PSU,'-12V`. There's none after a space, as in `PSU, -12V`, or if the rest of the cell is
+  just a number, as in `PSU,-12`.
+- **At the start of a name,** in the `leaf` column, it goes before those signs too, and before what a
+  spreadsheet would convert, such as `007`, `3-4` or `true`.
+
 ## What's proved, and what's tested
 
 **Proved, from a file to its report:**

@@ -135,6 +135,16 @@ test "the report links to its violations, and to the file as it was uploaded" {
   })
 }
 
+test "the CSV's mark inside a name isn't on the report page" {
+  with_server(() => {
+    (name, leaf) = each(("PSU,-12V", "PSU,'-12V"), ("PSU, -12V", "PSU, -12V"))
+    address = upload("/plans", desk.replace("camera", name)).header("location")
+    expect csv.rows(anonymous().get("{address}/violations.csv").body, ',')[1][1] == leaf
+    expect rows_of(anonymous().get(address).body, "over-budget")[0]
+      .starts_with("root → desk → {name}|")
+  })
+}
+
 test "a file from Windows is stored byte for byte, and has the same report" {
   with_server(() => {
     file = "\u{feff}{example.replace("\n", "\r\n")}"

@@ -1,3 +1,4 @@
+import json
 import ./model { Drawn, Line, PartCount }
 import ./plan
 import ./plan_file
@@ -25,6 +26,24 @@ test "an accepted plan's sheet has only the headings" {
 test "a name stays in its cell, and can't run as a formula" {
   rows = rows_for(example.replace("camera", `=SUM(1,\"2\")`))
   expect rows[1].starts_with(`over_budget|'=SUM(1,"2")|root → desk → =SUM(1,"2")|72006|`)
+}
+
+test "a name is marked where README.md says" {
+  (name, leaf, elsewhere) = each(
+    ("PSU,-12V", "PSU,'-12V", "PSU,'-12V"),
+    ("a;=b", "a;'=b", "a;'=b"),
+    ("a,+b,@c", "a,'+b,'@c", "a,'+b,'@c"),
+    (`a,"=b`, `a,"'=b`, `a,"'=b`),
+    ("a,'=b", "a,''=b", "a,''=b"),
+    ("PSU, -12V", "PSU, -12V", "PSU, -12V"),
+    ("PSU,-12", "PSU,-12", "PSU,-12"),
+    ("=x", "'=x", "=x"),
+    ("007", "'007", "007"),
+  )
+
+  cells = rows_for(example.replace(`"camera"`, json.quote(name)))[1].split('|').list()
+  expect cells[1] == leaf and cells[2] == "root → desk → {elsewhere}"
+  expect cells[7] == "cable from desk to {elsewhere}"
 }
 
 fn model_row(drawn: Drawn, violation: Str, line: Line, blame: Str, its_delay: Str) -> List<Text> {
