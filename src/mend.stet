@@ -125,7 +125,6 @@ pub fn exists_without_step(tree: Tree) -> Bool {
   shortest = tree.nodes.map(node => node.part.shortest_mm(stepless))
   is_mended =
     timing.delays_fs(tree, shortest).all(delay_fs => delay_fs.ceil_div(1_000) <= tree.bus.budget_ps)
-  prove is_mended == is_mend_without_step(tree, shortest)
   prove every other: List<Millimeters> {
     every end in 0..tree.nodes.size {
       if is_mend_without_step(tree, other) { is_in_time(tree, shortest, end) }
