@@ -9,8 +9,8 @@
 // would read through those rows in batches, which can take more than the memory limit.
 import codec
 import random
-import zstd
 import ./plan { max_file_bytes }
+import ./repeats
 
 // A packed row is this mark, and then the seed and the scrambled bytes in base64. No JSON starts
 // with it.
@@ -29,7 +29,7 @@ pub fn pack(file: Str, seed: u64) -> Text {
   // This holds because the row is read back on every call.
   claim is_packed(result) and unpack(result) == file
 
-  row = mark + codec.base64(concat([seed.le_bytes(), scrambled(zstd.compress(file), seed)]))
+  row = mark + codec.base64(concat([seed.le_bytes(), scrambled(repeats.compress(file), seed)]))
   if not is_packed(row) or unpack(row) != file { panic("a packed row holds its file") }
   row
 }
@@ -42,7 +42,7 @@ pub fn unpack(row: Str) -> Text? {
   bytes = try codec.from_base64(row.strip_prefix(mark) else return row)
   seed = try bytes.le64(0)
   compressed = scrambled(bytes[seed_bytes..], seed)
-  (zstd.decompress(compressed, max_file_bytes) catch _ { return none }).into_text()
+  (try repeats.expand(compressed, max_file_bytes)).into_text()
 }
 
 // Scrambling again with the same seed undoes it.
