@@ -49,9 +49,10 @@ pub fn expand(compressed: [u8], max_bytes: Size) -> List<u8>? {
     distance = try read_number(compressed, edit at, most: out.size)
     if distance == 0 { return none }
 
-    // A repeat may overlap itself, as in a run of blanks.
+    // A repeat may overlap itself, as in a run of blanks. Then each turn doubles what's there.
     start = out.size - distance
-    for from in start..start + length { out.push(out[from]) }
+    end = out.size + length
+    while out.size < end { out.append(copy out[start..].first_items(end - out.size)) }
   }
 }
 
