@@ -77,21 +77,25 @@ once it's full.
 
 Give the server 1 GB of memory or more (`STET_MEMORY` sets its limit), which leaves room for many
 large reports at once. Storing plans needs under 128 MB of it, however many there are and whatever is
-in their files.
+in their files. For that, each file is **packed**, which means compressed and scrambled
+(src/packing.stet says why).
 
 The first start on the data of a release that didn't pack its files packs them, before it serves.
-That takes about a second for each GB of padded files, and ten for others, and may briefly use a few
-hundred MB. Earlier releases can't start on the data afterward, so take a backup if you may go back.
+That takes from 1 to 20 seconds for each GB of files, and may briefly use a few hundred MB, even past
+a lower limit. If the log says that it couldn't finish, the server runs anyway, and the next start
+goes on with the rest. Earlier releases can't start on the data afterward, so take a backup first if
+you may go back.
 
 ## Names in the CSV
 
-The CSV is for spreadsheets, so it adds a `'` wherever one might run a name as a formula or change it.
-A search of the CSV for such a name can miss it. The pages and the JSON downloads have no such mark.
+The CSV is for spreadsheets, so it adds a `'` where a spreadsheet might run a name as a formula, or
+change it. A search of the CSV for such a name can miss it. The pages and the JSON downloads have no
+such mark.
 
 - **Inside a name,** in the `leaf`, `path` and `contributor` columns, it goes before an `=`, `+`, `-`
-  or `@` that follows a comma or a semicolon, even with quotes between them. So `PSU,-12V` is written
-  as `PSU,'-12V`. There's none after a space, as in `PSU, -12V`, or if the rest of the cell is
-  just a number, as in `PSU,-12`.
+  or `@` (or a full-width one) that follows a comma or a semicolon, even with quotes between them.
+  So `PSU,-12V` is written as `PSU,'-12V`. There's none after a space, as in `PSU, -12V`, or if the
+  rest of the cell is just a number, as in `PSU,-12`.
 - **At the start of a name,** in the `leaf` column, it goes before those signs too, and before what a
   spreadsheet would convert, such as `007`, `3-4` or `true`.
 
@@ -135,8 +139,7 @@ reading it back.
 - No stored revision or file is changed or removed, except that a plain file may be packed.
 - A plan's revisions are numbered from 1 to its latest with no gap, each has its file, and no file
   is stored without a revision.
-- Each file is packed when it's saved, which means compressed and scrambled (src/packing.stet says
-  why).
+- Each file is saved in the packed format. That this keeps the store's memory small is only tested.
 - Each file that's stored is a tree, and the name, limits, verdict and counts that are stored with
   it are those of its own report.
 

@@ -33,6 +33,7 @@ test "a name is marked where README.md says" {
     ("PSU,-12V", "PSU,'-12V", "PSU,'-12V"),
     ("a;=b", "a;'=b", "a;'=b"),
     ("a,+b,@c", "a,'+b,'@c", "a,'+b,'@c"),
+    ("a,＝b", "a,'＝b", "a,'＝b"),
     (`a,"=b`, `a,"'=b`, `a,"'=b`),
     ("a,'=b", "a,''=b", "a,''=b"),
     ("PSU, -12V", "PSU, -12V", "PSU, -12V"),
