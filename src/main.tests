@@ -3,35 +3,15 @@ import csv
 import json
 import multipart
 import tasks
-import server/scenarios {
-  Reply, TestClient, anonymous, kill, power_loss, set_disk_fault, start, wait,
-}
+import server/scenarios { Reply, anonymous, kill, power_loss, set_disk_fault, start, wait }
 import ./model { Drawn, PartCount }
 import ./samples { desk, example, rig, with_step }
-import ./scraping { attribute, raw_rows, rows_of }
+import ./scenes/helpers {
+  form_with, listed, send_form, start_plan, stored_revisions, upload, with_server,
+}
+import ./scraping { rows_of }
 
 with scenarios
-
-fn with_server(scenario: fn()) { scenarios.run(main, scenario) }
-
-fn send_form(client: TestClient, path: Str, form: multipart.EncodedForm) -> Reply {
-  client.with_header("content-type", form.content_type).call_with_bytes("POST", path, form.body)
-}
-
-fn form_with(file: [u8]) -> multipart.EncodedForm {
-  multipart.encode([:file("plan", "plan.json", "application/json", file)])
-}
-
-fn upload(path: Str, file: [u8]) -> Reply { send_form(anonymous(), path, form_with(file)) }
-
-// Adds up the number of each plan's latest revision. No file is stored without one.
-fn stored_revisions() -> Int {
-  home = anonymous().get("/")
-  expect home.status() == 200
-  raw_rows(home.body, "<table>").sum(row => {
-    attribute(row, "href").cut_text("/revisions/").1?.to_int() else panic("a row has a revision")
-  })
-}
 
 test "an upload leads to its report, which outlasts a crash" {
   with_server(() => {
@@ -106,10 +86,8 @@ test "a step that's out of range or isn't a whole number is refused, and isn't s
 test "a step changes nothing in the report, the CSV or the lists" {
   with_server(() => {
     file = rig([("bus", "250")], tier_limit: 0)
-    plain = upload("/plans", file).header("location").trim_suffix("/revisions/1")
-    stepped = upload("/plans", with_step(file, each("150", "1000000000")))
-      .header("location")
-      .trim_suffix("/revisions/1")
+    plain = start_plan(file)
+    stepped = start_plan(with_step(file, each("150", "1000000000")))
     for path in ["", "/revisions/1", "/revisions/1/violations.csv"] {
       expect anonymous().get("{stepped}{path}").body.replace(stepped, plain)
         == anonymous().get("{plain}{path}").body
@@ -153,11 +131,6 @@ test "a file from Windows is stored byte for byte, and has the same report" {
     expect anonymous().get("{address}/violations.csv").body
       == anonymous().get("{start_plan()}/revisions/1/violations.csv").body
   })
-}
-
-// Uploads the example as a new plan, and returns the plan's address.
-fn start_plan() -> Text {
-  upload("/plans", example).header("location").trim_suffix("/revisions/1")
 }
 
 test "a revision is kept beside the earlier one, which doesn't change" {
@@ -217,7 +190,8 @@ test "minimums can rule out a mend, but don't change the violations" {
 test "the mended file is accepted as the next revision, unless it's too deep" {
   with_server(() => {
     tier_limit = each(1, 0)
-    first = upload("/plans", rig(tier_limit: tier_limit)).header("location")
+    address = "{start_plan(rig(tier_limit: tier_limit))}/revisions"
+    first = "{address}/1"
     report = anonymous().get(first).body
     page = anonymous().get("{first}/mend")
     expect page.contains("href=\"{first}/mended.json\"")
@@ -227,7 +201,6 @@ test "the mended file is accepted as the next revision, unless it's too deep" {
     expect download.header("content-disposition").starts_with("attachment")
     expect stored_revisions() == 1
 
-    address = first.trim_suffix("/1")
     expect upload(address, download.body).header("location") == "{address}/2"
     second = anonymous().get("{address}/2")
     expect second.contains(if tier_limit == 1 { "Accepted" } else { "Rejected" })
@@ -253,7 +226,8 @@ test "with nothing to shorten, the mended file is the same plan" {
 test "a mend in steps has its step on the page and in its file, which is then accepted" {
   with_server(() => {
     file = with_step(desk, "100")
-    first = upload("/plans", file).header("location")
+    address = "{start_plan(file)}/revisions"
+    first = "{address}/1"
     report = anonymous().get(first)
     expect report.contains("margin is <b>-2,006 ps</b>")
     expect rows_of(report.body, "parts")[1].contains("|9,001 mm|8,615 mm|")
@@ -265,7 +239,6 @@ test "a mend in steps has its step on the page and in its file, which is then ac
 
     mended = anonymous().get("{first}/mended.json").body
     expect json.equals(mended, file.replace("9001", "8600"))
-    address = first.trim_suffix("/1")
     expect upload(address, mended).header("location") == "{address}/2"
     expect anonymous().get("{address}/2").contains("Accepted")
   })
@@ -474,12 +447,6 @@ test "HOSTS keeps a page on another local machine from uploading" {
   })
 }
 
-fn upload_as(file_name: Str, path: Str, file: [u8]) -> Reply {
-  send_form(anonymous(), path, multipart.encode([
-    :file("plan", file_name, "application/json", file),
-  ]))
-}
-
 // Desk with no blanks, filled with unused hub models and a longer name until it has `size` bytes.
 fn desk_of_size(size: Int) -> Text {
   compact = desk.replace(" ", "")
@@ -495,19 +462,20 @@ test "a file of 1,000,000 bytes is stored, and so is its mended file, but not on
   with_server(() => {
     file = desk_of_size(1_000_000)
     expect file.size == 1_000_000
-    reply = upload_as("n".repeat(255), "/plans", file)
-    expect reply.status() == 303
-    first = reply.header("location")
+    address = "{start_plan(file, file_name: "n".repeat(255))}/revisions"
+    first = "{address}/1"
     expect rows_of(anonymous().get("{first}/mend").body, "changes")
       == ["camera|desk|9,001 mm|8,615 mm"]
 
-    address = first.trim_suffix("/1")
     mended = anonymous().get("{first}/mended.json").body
-    expect upload_as("plan revision 1 mended.json", address, mended).header("location")
+    expect upload(address, mended, file_name: "plan revision 1 mended.json").header("location")
       == "{address}/2"
     expect anonymous().get("{address}/2").contains("Accepted")
 
-    for path in ["/plans", address] { expect upload_as("p", path, "{file} ").status() == 413 }
+    for path in ["/plans", address] {
+      expect upload(path, "{file} ", file_name: "p").status() == 413
+    }
+
     expect stored_revisions() == 2
   })
 }
@@ -556,11 +524,6 @@ data Kept { address: Text, revisions: List<Drawn> }
 type Action = new_plan | revise(u8) | send_a_bad_file(u8) | cut_the_power
 type Actions = List<Action> where it.size <= 6
 
-// Returns each row of a list of plans or revisions, after the address that it links to.
-fn listed(page: Reply) -> List<Text> {
-  raw_rows(page.body, "<table>").map(row => "{attribute(row, "href")} {scraping.cells(row)}")
-}
-
 fn Kept.row(self, number: Int) -> Text {
   drawn = @revisions[number - 1]
   "{@address}/revisions/{number} {drawn.name}, revision {number}|2027-03-01 09:00|{drawn.verdict()}|"
@@ -589,10 +552,7 @@ test "every list, report and download shows its own revision" (actions: Actions,
     for step, action in [Action.new_plan, :new_plan, :revise(0)] + actions {
       drawn = model.draw(seed +% step, 8)
       match action {
-        :new_plan => {
-          address = upload("/plans", drawn.file()).header("location").trim_suffix("/revisions/1")
-          plans.push(Kept { address, revisions: [drawn] })
-        }
+        :new_plan => plans.push(Kept { address: start_plan(drawn.file()), revisions: [drawn] })
         :revise(which) => {
           edit kept = plans[Int(which) % plans.size]
           kept.revisions.push(drawn)
