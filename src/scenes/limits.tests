@@ -1,10 +1,9 @@
 // The limits on an upload's size, and on how often an address may upload.
 import json
-import multipart
-import server/scenarios { anonymous, wait }
+import server/scenarios { Reply, anonymous, wait }
 import ../samples { desk, example }
 import ../scraping { rows_of }
-import ./helpers { send_form, start_plan, stored_revisions, upload, with_server }
+import ./helpers { start_plan, stored_revisions, upload, with_server }
 
 with scenarios
 
@@ -17,6 +16,27 @@ fn desk_of_size(size: Int) -> Text {
   compact
     .replace(`"hub_models":[`, `"hub_models":[` + models.join(""))
     .replace("Desk", "Desk" + "k".repeat(room % unused.size))
+}
+
+// Sends a form with a note before its file. It's written by hand, since `multipart.encode` refuses
+// some file names that a browser would send, such as one that ends with a backslash.
+fn upload_with_note(path: Str, file: Str, file_name: Str, note_bytes: Size) -> Reply {
+  lines: List<Text> = [
+    "--edge",
+    `Content-Disposition: form-data; name="note"`,
+    "",
+    "n".repeat(note_bytes),
+    "--edge",
+    "Content-Disposition: form-data; name=\"plan\"; filename=\"{file_name.replace(`"`, "%22")}\"",
+    "Content-Type: application/json",
+    "",
+    file,
+    "--edge--\r\n",
+  ]
+
+  anonymous()
+    .with_header("content-type", "multipart/form-data; boundary=edge")
+    .call_with_bytes("POST", path, lines.join("\r\n"))
 }
 
 type FileName = Text where 1 <= it.size <= 255 and not it.chars.any(c => c.is_unsafe_to_print())
@@ -54,16 +74,18 @@ test "only the file's own size decides whether it's too large" (
   with_server(() => {
     for path in ["/plans", "{start_plan()}/revisions"] {
       for (size, status) in [(1_000_000 - gap, 303), (1_000_001 + gap, 413)] {
-        form = multipart.encode([
-          :field("note", "n".repeat(note_bytes)),
-          :file("plan", file_name, "application/json", desk.pad_end(size)),
-        ])
-
-        expect send_form(anonymous(), path, form).status() == status
+        expect upload_with_note(path, desk.pad_end(size), file_name, note_bytes).status() == status
       }
     }
 
     expect stored_revisions() == 3
+  })
+}
+
+test "a file's name may have backslashes and quotes" {
+  with_server(() => {
+    file_name = each(`\`, `a\\b`, `a\"`, "%22")
+    expect upload_with_note("/plans", desk, file_name, note_bytes: 0).status() == 303
   })
 }
 
