@@ -1,12 +1,13 @@
 import codec
 import sha256
-import ./model { Drawn, PartCount }
-import ./samples { desk, example, rig, with_step }
+import ./model { Drawn, FewParts, PartCount }
+import ./samples { desk, report_of, rig, with_step }
 
 // The new lengths and the margin after them, or else the paths that can't be mended.
 fn outline(file: Str) -> Text {
-  tree = Tree.of(plan.parse(file))
-  match Mend.of(Report.of(tree)) {
+  report = report_of(file)
+  tree = report.tree
+  match Mend.of(report) {
     :lengths(lengths) =>
       "{lengths.map(mm => "{mm}").join(" ")}: {timing.margin_ps(tree, lengths)} ps"
     :impossible(stuck) =>
@@ -93,17 +94,15 @@ test "what's left over from one cable's steps can go to a cable below it" {
 
 // The changed cables by their parts' names, or none if there's no mend.
 fn changes_for(drawn: Drawn) -> Map<Text, Int>? {
-  tree = Tree.of(plan.parse(drawn.file()))
-  :lengths(lengths) = Mend.of(Report.of(tree)) else return none
+  report = report_of(drawn.file())
+  :lengths(lengths) = Mend.of(report) else return none
   var changes = Map<Text, Int>()
-  for at, node in tree.nodes {
+  for at, node in report.tree.nodes {
     if lengths[at] != node.part.cable_mm { changes[node.part.name] = lengths[at] }
   }
 
   changes
 }
-
-type FewParts = Int where 1 <= it <= 10
 
 test "a mend changes as few cables as the best of all choices" (seed: Int, size: FewParts) {
   for drawn in [model.draw_with_minimums(seed, size), model.draw_with_step(seed, size)] {

@@ -1,9 +1,9 @@
-import ./model { Drawn, PartCount }
-import ./samples { desk, rig, with_step }
+import ./model { Drawn, FewParts, PartCount }
+import ./samples { desk, report_of, rig, with_step }
 import ./scraping { rows_of }
 
 fn page_for(file: Str) -> Text {
-  report = Report.of(Tree.of(plan.parse(file)))
+  report = report_of(file)
   content(report, Mend.of(report)).into_text()
 }
 
@@ -63,8 +63,6 @@ test "a drawn plan's page agrees with the model" (seed: Int, size: PartCount) {
     some("{piece.name}|{piece.parent}|{piece.cable_mm.with_commas()} mm|{new_mm.with_commas()} mm")
   })
 }
-
-type FewParts = Int where 1 <= it <= 8
 
 test "the page suggests leaving out the step just when that would give a plan its first mend" (
   seed: Int,

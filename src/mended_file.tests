@@ -1,12 +1,11 @@
 import ./mend { Mend }
-import ./model { PartCount }
-import ./report { Report }
-import ./samples { desk, rig }
+import ./model { PartCount, max_few_parts }
+import ./samples { desk, report_of, rig }
 
 fn mended(file: Str, room: Size = 1_000_000) -> Text? {
-  tree = Tree.of(plan.parse(file))
-  :lengths(lengths) = Mend.of(Report.of(tree)) else return none
-  write(file, tree, lengths, room)
+  report = report_of(file)
+  :lengths(lengths) = Mend.of(report) else return none
+  write(file, report.tree, lengths, room)
 }
 
 test "only the lengths change, and no field is added, dropped or moved" {
@@ -44,7 +43,7 @@ test "a drawn plan's mended file is the same plan, with the fewest cables shorte
     }
 
     drawn.expect_mended_by(changes)
-    if size <= 8 { expect drawn.fewest_changes() == Int(changes.size) }
+    if size <= max_few_parts { expect drawn.fewest_changes() == Int(changes.size) }
     expect json.equals(written, drawn.with_lengths(changes).file())
     expect written.size <= drawn.file().size
   }

@@ -27,6 +27,10 @@ pub data Drawn {
 
 pub type PartCount = Int where 1 <= it <= 40
 
+// `fewest_changes` tries every set of cables, so it's only given plans this small.
+pub const max_few_parts = 10
+pub type FewParts = Int where 1 <= it <= max_few_parts
+
 // A name has to get through JSON, HTML and CSV as it is.
 const name_starts: List<Text> = [
   "p",

@@ -1,14 +1,14 @@
 import ./plan { Bus, HubModel, Millimeters, Part, Plan, max_parts }
-import ./samples { device, example, hub, plan_of }
+import ./samples { device, example, hub, plan_of, report_of }
 
-fn report_of(wanted: Plan) -> Report { Report.of(Tree.of(wanted)) }
+fn report_on(wanted: Plan) -> Report { Report.of(Tree.of(wanted)) }
 
 fn Report.name_at(self, at: Size) -> Text { @tree.nodes[at].part.name }
 
 fn Report.ends(self, paths: [Path]) -> Text { paths.map(path => @name_at(path.end)).join(" ") }
 
 test "the example's violations are found" {
-  report = report_of(plan.parse(example))
+  report = report_of(example)
   expect report.ends(report.over_budget) == "camera logger"
   expect report.over_budget.map(path => path.delay_ps()) == [72_006, 73_360]
   expect report.ends(report.too_deep) == "probe logger"
@@ -17,29 +17,29 @@ test "the example's violations are found" {
 
 test "a delay that equals the budget is within it, and a femtosecond more isn't" {
   bus = Bus { budget_ps: 5, tier_limit: 0, cable_ps_per_m: 1 }
-  expect report_of(plan_of([device("x", "root", cable_mm: 5_000)], bus)).is_accepted()
-  over = report_of(plan_of([device("x", "root", cable_mm: 5_001)], bus)).over_budget
+  expect report_on(plan_of([device("x", "root", cable_mm: 5_000)], bus)).is_accepted()
+  over = report_on(plan_of([device("x", "root", cable_mm: 5_001)], bus)).over_budget
   expect over.map(path => path.delay_ps()) == [6]
 }
 
 test "fractions are added before they're rounded" {
   bus = Bus { budget_ps: 11, tier_limit: 1, cable_ps_per_m: 500 }
-  expect report_of(plan_of([hub("a", "root"), device("x", "a")], bus)).is_accepted()
+  expect report_on(plan_of([hub("a", "root"), device("x", "a")], bus)).is_accepted()
 }
 
 test "a hub with nothing in it is a leaf, and counts toward its own path" {
-  expect report_of(plan_of([hub("a", "root"), hub("b", "a")])).is_accepted()
-  report = report_of(plan_of([hub("a", "root"), hub("b", "a"), hub("c", "b", cable_mm: 69)]))
+  expect report_on(plan_of([hub("a", "root"), hub("b", "a")])).is_accepted()
+  report = report_on(plan_of([hub("a", "root"), hub("b", "a"), hub("c", "b", cable_mm: 69)]))
   expect report.ends(report.over_budget) == "c" and report.ends(report.too_deep) == "c"
 }
 
 test "of equally slow elements, the one nearest the root is blamed" {
-  report = report_of(plan_of([hub("a", "root"), hub("b", "a", cable_mm: 10)]))
+  report = report_on(plan_of([hub("a", "root"), hub("b", "a", cable_mm: 10)]))
   expect report.paths[1].slowest == Element { kind: :hub, at: 0, delay_fs: 10_000 }
 }
 
 test "a cable is blamed before a hub or a later cable that's just as slow" {
-  report = report_of(plan_of([hub("a", "root", cable_mm: 10), device("x", "a", cable_mm: 10)]))
+  report = report_on(plan_of([hub("a", "root", cable_mm: 10), device("x", "a", cable_mm: 10)]))
   expect report.paths[1].slowest == Element { kind: :cable, at: 0, delay_fs: 10_000 }
 }
 
@@ -50,7 +50,7 @@ test "the slowest path that the format allows is summed exactly" {
 
   hub_models: List<HubModel> = [HubModel { name: "H", ports: 1, delay_ps: 1_000_000_000_000 }]
   bus = Bus { budget_ps: 3_999_999_999_999_999, tier_limit: max_parts, cable_ps_per_m: 1_000_000 }
-  report = report_of(Plan { name: "p", bus, hub_models, parts })
+  report = report_on(Plan { name: "p", bus, hub_models, parts })
   expect report.over_budget.map(path => path.delay_ps()) == [4_000_000_000_000_000]
   expect report.too_deep.is_empty()
 }
@@ -85,7 +85,7 @@ fn grow(steps: [Step]) -> List<Part> {
 test "a report agrees with the model" (steps: List<Step>, budget_ps: u8, tier_limit: Small) {
   parts = grow(steps)
   bus = Bus { budget_ps: Int(budget_ps), tier_limit: tier_limit % 5, cable_ps_per_m: 750 }
-  report = report_of(plan_of(parts, bus))
+  report = report_on(plan_of(parts, bus))
   for part in parts {
     is_leaf = not parts.any(other => other.parent == part.name)
     route = parts_to(part.name, parts)

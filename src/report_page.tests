@@ -1,9 +1,8 @@
 import ./model { Drawn, Line, PartCount }
-import ./plan
-import ./samples { example }
+import ./samples { example, report_of }
 import ./scraping { attribute, raw_rows, rows_of }
 
-fn page_for(file: Str) -> Text { content(Report.of(Tree.of(plan.parse(file)))).into_text() }
+fn page_for(file: Str) -> Text { content(report_of(file)).into_text() }
 
 test "the page lists each violation, and what's to blame" {
   page = page_for(example)

@@ -1,11 +1,10 @@
 import json
 import ./model { Drawn, Line, PartCount }
-import ./plan
 import ./plan_file
-import ./samples { example }
+import ./samples { example, report_of }
 
 fn rows_for(file: Str) -> List<Text> {
-  var sheet = violations(Report.of(Tree.of(plan.parse(file))))
+  var sheet = violations(report_of(file))
   csv.rows(sheet.take_text(), ',').map(cells => cells.join("|"))
 }
 

@@ -1,5 +1,7 @@
 // Plans and their pieces, for the other modules' tests.
 import ./plan { Bus, HubModel, Millimeters, Name, Part, Plan, Positive }
+import ./report { Report }
+import ./tree { Tree }
 
 pub const example: Str = embed "../examples/test-bench.json"
 
@@ -58,3 +60,7 @@ pub fn plan_of(
 ) -> Plan {
   Plan { name: "p", bus, hub_models: [HubModel { name: "H", ports: 2, delay_ps: 10 }], parts }
 }
+
+pub fn tree_of(file: Str) -> Tree { Tree.of(plan.parse(file)) }
+
+pub fn report_of(file: Str) -> Report { Report.of(tree_of(file)) }

@@ -1,6 +1,4 @@
-import ./samples { desk, device, example, hub, plan_of, rig }
-
-fn tree_of(file: Str) -> Tree { Tree.of(plan.parse(file)) }
+import ./samples { desk, device, example, hub, plan_of, rig, tree_of }
 
 // The margin, and then each part's longest cable.
 fn headroom(tree: Tree) -> Text {

@@ -1,36 +1,34 @@
 import ./samples { device, hub, plan_of }
 
-fn tree_of(parts: [Part]) -> Tree { Tree.of(plan_of(parts)) }
+fn wired(parts: [Part]) -> Tree { Tree.of(plan_of(parts)) }
 
 test "parts may be listed in any order" {
-  tree = tree_of([device("z", "a", 2), device("y", "b"), hub("b", "a"), hub("a", "root")])
+  tree = wired([device("z", "a", 2), device("y", "b"), hub("b", "a"), hub("a", "root")])
   expect tree.nodes.map(node => node.part.name).join(" ") == "a b y z"
   expect tree.nodes.map(node => node.upstream else -1) == [-1, 0, 1, 0]
 }
 
 test "a port takes one child, and so does the root port" {
-  expect tree_of([hub("a", "root"), device("x", "a"), device("y", "a")]) fails :shared_port(_, _)
-  expect tree_of([device("x", "root"), device("y", "root")]) fails :shared_port(_, _)
+  expect wired([hub("a", "root"), device("x", "a"), device("y", "a")]) fails :shared_port(_, _)
+  expect wired([device("x", "root"), device("y", "root")]) fails :shared_port(_, _)
 }
 
 test "a port has to exist" {
-  expect tree_of([hub("a", "root"), device("x", "a", 3)]) fails :no_such_port(_)
-  expect tree_of([device("x", "root", 2)]) fails :no_such_port(_)
-  expect tree_of([device("x", "root"), device("y", "x")]) fails :parent_is_device(_)
+  expect wired([hub("a", "root"), device("x", "a", 3)]) fails :no_such_port(_)
+  expect wired([device("x", "root", 2)]) fails :no_such_port(_)
+  expect wired([device("x", "root"), device("y", "x")]) fails :parent_is_device(_)
 }
 
 test "a part can't be reached by two paths" {
-  expect tree_of([device("x", "a"), device("x", "a", 2), hub("a", "root")]) fails :repeated_name(
-    "x"
-  )
-  expect tree_of([hub("a", "root"), hub("b", "a"), hub("a", "b")]) fails :repeated_name("a")
-  expect tree_of([hub("root", "root")]) fails :reserved_name
+  expect wired([device("x", "a"), device("x", "a", 2), hub("a", "root")]) fails :repeated_name("x")
+  expect wired([hub("a", "root"), hub("b", "a"), hub("a", "b")]) fails :repeated_name("a")
+  expect wired([hub("root", "root")]) fails :reserved_name
 }
 
 test "a part has to be reached" {
-  expect tree_of([hub("a", "root"), device("x", "nowhere")]) fails :cut_off(_)
-  expect tree_of([hub("a", "root"), hub("b", "c"), hub("c", "b")]) fails :cut_off(_)
-  expect tree_of([hub("a", "a")]) fails :cut_off(_)
+  expect wired([hub("a", "root"), device("x", "nowhere")]) fails :cut_off(_)
+  expect wired([hub("a", "root"), hub("b", "c"), hub("c", "b")]) fails :cut_off(_)
+  expect wired([hub("a", "a")]) fails :cut_off(_)
 }
 
 test "a hub's model has to be listed exactly once" {
@@ -95,7 +93,7 @@ test "of all small plans, exactly the trees are taken" {
     for second in choices {
       for third in choices {
         parts = [first, second, third]
-        is_taken = (tree_of(parts).nodes.size == 3) catch _ { false }
+        is_taken = (wired(parts).nodes.size == 3) catch _ { false }
         expect is_taken == is_a_tree(parts)
         if is_taken { trees += 1 }
       }
