@@ -10,7 +10,7 @@ pub const desk: Text = [
   `{"name": "Desk", "bus": {"budget_ps": 70000, "tier_limit": 2, "cable_ps_per_m": 5200},`,
   `"hub_models": [{"name": "H4", "ports": 4, "delay_ps": 20000}], "parts": [`,
   `{"name": "desk", "hub_model": "H4", "parent": "root", "cable_mm": 1000, "min_cable_mm": 1000},`,
-  `{"name": "camera", "parent": "desk", "cable_mm": 9001}]}`,
+  `{"name": "camera", "parent": "desk", "port": 2, "cable_mm": 9001}]}`,
 ].join("")
 
 // A hub with four devices, where a millimeter of cable takes a picosecond. Its paths take 1,100,

@@ -82,6 +82,15 @@ test "only the file's own size decides whether it's too large" (
   })
 }
 
+test "the rest of a form may be nearly as large as a file, but not twice that" {
+  with_server(() => {
+    expect upload_with_note("/plans", desk, "plan.json", note_bytes: 2_000_000).status() == 413
+    expect stored_revisions() == 0
+    expect upload_with_note("/plans", desk, "plan.json", note_bytes: 900_000).status() == 303
+    expect stored_revisions() == 1
+  })
+}
+
 test "a file's name may have backslashes and quotes" {
   with_server(() => {
     file_name = each(`\`, `a\\b`, `a\"`, "%22")

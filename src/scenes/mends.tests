@@ -12,6 +12,11 @@ fn stepped_desk(minimum_mm: Int) -> Text {
   with_step(desk, "1000").replace("9001", "9001, \"min_cable_mm\": {minimum_mm}")
 }
 
+// The name that a browser gives the download at this address.
+fn saved_as(address: Str) -> Text {
+  scraping.attribute(anonymous().get(address).header("content-disposition"), "filename")
+}
+
 test "the report has the margin and the longest cables, and links to a mend that never changes" {
   with_server(() => {
     address = upload("/plans", rig()).header("location")
@@ -55,6 +60,29 @@ test "the mended file is accepted as the next revision, unless it's too deep" {
     expect anonymous().get(first).body == report
     expect anonymous().get("{first}/plan.json").body == rig(tier_limit: tier_limit)
     expect anonymous().get("{address}/2/mend").contains("nothing to shorten")
+  })
+}
+
+test "each revision has its own mend, and its own names for its downloads" {
+  with_server(() => {
+    revisions = "{start_plan(desk)}/revisions"
+    bench = desk.replace("Desk", "Bench").replace("70000", "60000")
+    expect upload(revisions, bench).header("location") == "{revisions}/2"
+    for (number, name, file, new_mm, margin_ps) in [
+      (1, "Desk", desk, 8_615, 2),
+      (2, "Bench", bench, 6_692, 1),
+    ] {
+      address = "{revisions}/{number}"
+      page = anonymous().get("{address}/mend")
+      expect rows_of(page.body, "changes") == ["camera|desk|9,001 mm|{new_mm.with_commas()} mm"]
+      expect page.contains("margin after the mend is <b>{margin_ps} ps</b>")
+      mended = anonymous().get("{address}/mended.json").body
+      expect json.equals(mended, file.replace("9001", "{new_mm}"))
+
+      expect saved_as("{address}/violations.csv") == "{name} revision {number} violations.csv"
+      expect saved_as("{address}/plan.json") == "plan revision {number}.json"
+      expect saved_as("{address}/mended.json") == "plan revision {number} mended.json"
+    }
   })
 }
 

@@ -24,6 +24,19 @@ test "a revision of an unknown plan is refused" {
   })
 }
 
+test "a revision of an unknown plan is judged by its file first" {
+  with_server(() => {
+    (file, status) = each(
+      (desk, 404),
+      (desk.replace(`"parent": "desk"`, `"parent": "shelf"`), 422),
+      (desk.pad_end(1_000_001), 413),
+    )
+
+    expect upload("/plans/none/revisions", file).status() == status
+    expect stored_revisions() == 0
+  })
+}
+
 test "an upload has to hold a text file" {
   with_server(() => {
     expect send_form(anonymous(), "/plans", multipart.encode([:field("note", "no file")])).status()
@@ -45,6 +58,42 @@ test "a plan that isn't a tree is refused with the reason, and isn't stored" {
   with_server(() => {
     reply = upload("/plans", example.replace(`"port": 3`, `"port": 2`))
     expect reply.status() == 422 and reply.contains("both plugged into port 2 of “desk”")
+    expect stored_revisions() == 0
+  })
+}
+
+test "a parent's name has to match in case" {
+  with_server(() => {
+    reply = upload("/plans", desk.replace(`"parent": "desk"`, `"parent": "Desk"`))
+    expect reply.status() == 422 and reply.contains("Its parent “Desk” is missing")
+    expect stored_revisions() == 0
+  })
+}
+
+test "a name's limit counts bytes" {
+  with_server(() => {
+    expect upload("/plans", desk.replace("camera", "é".repeat(33))).status() == 422
+    expect stored_revisions() == 0
+    expect upload("/plans", desk.replace("camera", "é".repeat(32))).status() == 303
+    expect stored_revisions() == 1
+  })
+}
+
+test "a number that's out of range is refused with its field's name, and isn't stored" {
+  with_server(() => {
+    for (field, good, bad) in [
+      ("cable_ps_per_m", 5_200, 0),
+      ("cable_ps_per_m", 5_200, 1_000_001),
+      ("delay_ps", 20_000, -1),
+      ("delay_ps", 20_000, 1_000_000_000_001),
+      ("ports", 4, 0),
+      ("budget_ps", 70_000, -1),
+      ("tier_limit", 2, -1),
+    ] {
+      reply = upload("/plans", desk.replace("\"{field}\": {good}", "\"{field}\": {bad}"))
+      expect reply.status() == 422 and reply.contains(".{field}")
+    }
+
     expect stored_revisions() == 0
   })
 }

@@ -34,6 +34,17 @@ test "the report links to its violations, and to the file as it was uploaded" {
   })
 }
 
+test "parts whose names differ only in case are told apart" {
+  with_server(() => {
+    other = `}, {"name": "Camera", "parent": "desk", "port": 3, "cable_mm": 100}]}`
+    page = anonymous().get(upload("/plans", desk.replace("}]}", other)).header("location")).body
+    expect rows_of(page, "parts")[2] == "· Camera|device|desk, port 3|100 mm|8,615 mm|25,720 ps|1|"
+    expect rows_of(page, "over-budget")
+      == ["root → desk → camera|72,006 ps|2,006 ps|cable from desk to camera|46,805.2 ps"]
+    expect rows_of(page, "too-deep").is_empty()
+  })
+}
+
 test "the CSV's mark inside a name isn't on the report page" {
   with_server(() => {
     (name, leaf) = each(("PSU,-12V", "PSU,'-12V"), ("PSU, -12V", "PSU, -12V"))
