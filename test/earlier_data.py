@@ -11,7 +11,7 @@ import subprocess
 import tarfile
 import time
 
-from helpers import call, padded_plan, random_plan, running, upload
+from helpers import call, get, padded_plan, random_plan, running, upload
 
 
 def earlier_data(folder):
@@ -21,7 +21,7 @@ def earlier_data(folder):
 
 
 def revisions_address(client):
-    return re.search(r"/plans/[^/]+/revisions", call(client, "GET", "/")[2])[0]
+    return re.search(r"/plans/[^/]+/revisions", get(client, "/"))[0]
 
 
 def unreadable_files(client, revisions):
@@ -52,11 +52,21 @@ def check_old_files_fit():
         assert unreadable_files(client, revisions) == []
 
 
-def check_damage_costs_one_file():
-    settings = earlier_data("damaged")
-    with open("damaged/data/store/9537843751.table", "r+b") as table:
+def damage_one_file(settings):
+    """Overwrites a few bytes of one revision's file, which happens to be revision 39's.
+
+    The store's largest table has the files, in about 4 KB each. Most places in it would do, but
+    not its very start or end, where damage keeps the store from opening at all.
+    """
+    tables = pathlib.Path(settings["DATA"], "store").glob("*.table")
+    with max(tables, key=os.path.getsize).open("r+b") as table:
         table.seek(100_000)
         table.write(b"damage")
+
+
+def check_damage_costs_one_file():
+    settings = earlier_data("damaged")
+    damage_one_file(settings)
     with running(**settings) as client:
         assert unreadable_files(client, revisions_address(client)) == [500]
 

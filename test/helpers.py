@@ -9,7 +9,9 @@ import string
 import subprocess
 
 PORT = int(os.environ["PORT"])
-PLAN = json.dumps({
+
+# For a check that only needs some plan to be stored, and wants its report to take no memory.
+SMALLEST_PLAN = json.dumps({
     "name": "p",
     "bus": {"budget_ps": 0, "tier_limit": 0, "cable_ps_per_m": 1},
     "parts": [{"name": "x", "parent": "root", "cable_mm": 1}],
@@ -41,14 +43,31 @@ def call(client, method, path, body=None, headers={}):
     return reply.status, reply.getheader("location"), reply.read().decode()
 
 
-def upload(client, file):
+def get(client, path):
+    """Returns the text at an address that has to be there."""
+    status, _, text = call(client, "GET", path)
+    assert status == 200, f"{status} from {path}"
+    return text
+
+
+def upload(client, file, path="/plans"):
     head = '--edge\r\nContent-Disposition: form-data; name="plan"; filename="plan.json"\r\n\r\n'
     headers = {"Content-Type": "multipart/form-data; boundary=edge"}
-    return call(client, "POST", "/plans", f"{head}{file}\r\n--edge--\r\n".encode(), headers)
+    return call(client, "POST", path, f"{head}{file}\r\n--edge--\r\n".encode(), headers)
+
+
+def store(client, file, path="/plans"):
+    """Uploads a file that has to be stored, and returns its report's address."""
+    status, report, page = upload(client, file, path)
+    assert status == 303, f"{status}: {page}"
+    return report
 
 
 def desk(number, more_models=""):
-    """README.md's plan, with no blanks."""
+    """A camera on a hub whose own cable can't be shortened, in a file with no blanks.
+
+    The files in data/padded-store.tar.xz were made from this text, so it can't change.
+    """
     return (
         f'{{"name":"p{number}","bus":{{"budget_ps":70000,"tier_limit":2,"cable_ps_per_m":5200}},'
         f'"hub_models":[{{"name":"H4","ports":4,"delay_ps":20000}}{more_models}],"parts":['

@@ -3,35 +3,13 @@
 import csv
 import io
 import json
-import os
 import random
-import subprocess
 import time
-import urllib.error
-import urllib.request
 
-URL = os.environ["URL"]
+from helpers import call, get, running, store
+
 MAX_PARTS = 2000
 MAX_FILE = 1_000_000
-opener = urllib.request.build_opener(urllib.request.ProxyHandler({}))
-
-
-def call(url, body=None, headers={}):
-    """Returns the status, the address after any redirect, and the text."""
-    started = time.monotonic()
-    try:
-        reply = opener.open(urllib.request.Request(url, body, headers), timeout=50)
-    except urllib.error.HTTPError as error:
-        reply = error
-    text = reply.read().decode("utf-8-sig")
-    print(f"{reply.status} {len(text):>9} characters {time.monotonic() - started:.2f} s {url}")
-    return reply.status, reply.url, text
-
-
-def upload(url, file):
-    head = '--edge\r\nContent-Disposition: form-data; name="plan"; filename="plan.json"\r\n\r\n'
-    body = f"{head}{file}\r\n--edge--\r\n".encode()
-    return call(url, body, {"Content-Type": "multipart/form-data; boundary=edge"})
 
 
 def name(number):
@@ -60,30 +38,31 @@ def broom(hubs, models):
     })
 
 
-def check(url, hubs, models):
+def check(client, path, hubs, models):
     file = broom(hubs, models).ljust(MAX_FILE)
-    status, report, page = upload(url, file)
+    report = store(client, file, path)
+    page = get(client, report)
     leaves = max(MAX_PARTS - hubs, 1)
-    assert status == 200, page
     assert f"over the budget: {leaves}<" in page and f"too deep: {leaves}<" in page
-    assert call(f"{report}/plan.json")[2] == file
+    assert get(client, f"{report}/plan.json") == file
 
-    rows = list(csv.DictReader(io.StringIO(call(f"{report}/violations.csv")[2])))
+    sheet = get(client, f"{report}/violations.csv").removeprefix("\ufeff")
+    rows = list(csv.DictReader(io.StringIO(sheet)))
     assert [row["violation"] for row in rows] == ["over_budget"] * leaves + ["too_deep"] * leaves
     assert len({row["leaf"] for row in rows}) == leaves
     cables = min(hubs + 1, MAX_PARTS)
     assert {row["delay_ps"] for row in rows} == {str((hubs + cables) * 10**12)}
 
-    assert f"be mended: {leaves}<" in promptly(f"{report}/mend", 200)
-    promptly(f"{report}/mended.json", 409)
+    assert f"be mended: {leaves}<" in promptly(client, f"{report}/mend", 200)
+    promptly(client, f"{report}/mended.json", 409)
     return report.rsplit("/revisions/")[0]
 
 
-def promptly(url, expected_status):
+def promptly(client, path, expected_status):
     """A mend has to come within two seconds."""
     started = time.monotonic()
-    status, _, text = call(url)
-    assert status == expected_status and time.monotonic() - started < 2, url
+    status, _, text = call(client, "GET", path)
+    assert status == expected_status and time.monotonic() - started < 2, path
     return text
 
 
@@ -114,11 +93,11 @@ def compact(plan):
     return json.dumps(plan, separators=(",", ":"))
 
 
-def check_mend(plan):
+def check_mend(client, plan):
     """Uploads the mended file as the next revision, and returns the new lengths."""
-    status, report, page = upload(f"{URL}/plans", compact(plan))
-    assert status == 200 and "Rejected" in page, page
-    file = promptly(f"{report}/mended.json", 200)
+    report = store(client, compact(plan))
+    assert "Rejected" in get(client, report)
+    file = promptly(client, f"{report}/mended.json", 200)
     mended = json.loads(file)
     lengths = []
     for was, part in zip(plan["parts"], mended["parts"]):
@@ -126,46 +105,41 @@ def check_mend(plan):
             lengths.append(part["cable_mm"])
             part["cable_mm"] = was["cable_mm"]
     assert mended == plan
-    assert f"Cables to shorten: {len(lengths)}<" in promptly(f"{report}/mend", 200)
-    status, _, page = upload(report.removesuffix("/1"), file)
-    assert status == 200 and "Accepted" in page, page
+    assert f"Cables to shorten: {len(lengths)}<" in promptly(client, f"{report}/mend", 200)
+    assert "Accepted" in get(client, store(client, file, report.removesuffix("/1")))
     return lengths
 
 
-def check_mends():
+def check_mends(client):
     chain = hub_tree(lambda i: i - 1, lambda _: 1000, budget=1_750_000, minimum=500, name=str)
-    assert check_mend(chain) == [500] * 500
+    assert check_mend(client, chain) == [500] * 500
 
     # Every cable changes, and the file is too large to indent.
     full = hub_tree(lambda i: i - 1, lambda _: 10**9, budget=0, models=4_615)
     assert len(compact(full)) > MAX_FILE - 2_000
-    assert check_mend(full) == [0] * MAX_PARTS
+    assert check_mend(client, full) == [0] * MAX_PARTS
 
     # On one path, the longest cables are the ones to cut.
     lengths = random.Random(1).sample(range(10**9), MAX_PARTS)
     uneven = hub_tree(lambda i: i - 1, lengths.__getitem__, budget=sum(sorted(lengths)[:700]))
-    assert check_mend(uneven) == [0] * 1300
+    assert check_mend(client, uneven) == [0] * 1300
 
     # A comb has the most lists to join, and a star the most branches.
-    check_mend(hub_tree(lambda i: (i - 1) // 2 * 2, lengths.__getitem__, budget=10**10))
+    check_mend(client, hub_tree(lambda i: (i - 1) // 2 * 2, lengths.__getitem__, budget=10**10))
     star = hub_tree(lambda _: 0, lambda i: 1000 if i else 1, budget=500)
-    assert check_mend(star) == [499] * (MAX_PARTS - 1)
+    assert check_mend(client, star) == [499] * (MAX_PARTS - 1)
 
     # With a step, the chain's cables can only go down to 600 mm, so more of them change.
-    assert check_mend(with_step(chain, 300)) == [600] * 625
-    assert check_mend(with_step(star, 100)) == [400] * (MAX_PARTS - 1)
-    assert check_mend(with_step(full, 10**9)) == [0] * MAX_PARTS
+    assert check_mend(client, with_step(chain, 300)) == [600] * 625
+    assert check_mend(client, with_step(star, 100)) == [400] * (MAX_PARTS - 1)
+    assert check_mend(client, with_step(full, 10**9)) == [0] * MAX_PARTS
 
 
-server = subprocess.Popen([os.environ["PROGRAM"]], stdout=subprocess.PIPE)
-try:
-    assert server.stdout.readline().startswith(b"ready")
-    plan = check(f"{URL}/plans", hubs=16, models=1)  # The largest page.
-    check(f"{plan}/revisions", hubs=1000, models=1)  # The most hops over all paths.
-    check(f"{plan}/revisions", hubs=MAX_PARTS, models=3_500)  # The longest path, and most models.
-    assert call(plan)[2].count(", revision ") == 3
-    assert call(URL)[2].count(", revision 3") == 1
-    check_mends()
-finally:
-    server.terminate()
-    server.wait(timeout=20)
+with running() as client:
+    plan = check(client, "/plans", hubs=16, models=1)  # The largest page.
+    revisions = f"{plan}/revisions"
+    check(client, revisions, hubs=1000, models=1)  # The most hops over all paths.
+    check(client, revisions, hubs=MAX_PARTS, models=3_500)  # The longest path, and most models.
+    assert get(client, plan).count(", revision ") == 3
+    assert get(client, "/").count(", revision 3") == 1
+    check_mends(client)
