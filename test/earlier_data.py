@@ -11,7 +11,7 @@ import subprocess
 import tarfile
 import time
 
-from helpers import call, get, padded_plan, random_plan, running, upload
+from helpers import call, get, padded_plan, random_plan, running, store, upload
 
 
 def earlier_data(folder):
@@ -52,6 +52,20 @@ def check_old_files_fit():
         assert unreadable_files(client, revisions) == []
 
 
+def check_old_revision_is_mended():
+    with running(**earlier_data("mended")) as client:
+        assert call(client, "GET", "/healthz")[0] == 200
+        revisions = revisions_address(client)
+        report = get(client, f"{revisions}/600")
+        assert "<h1>p599, revision 600</h1>" in report
+        assert 'camera<td class="number">72,006 ps' in report
+        assert '9,001 mm<td class="number">8,615 mm' in get(client, f"{revisions}/600/mend")
+
+        mended = get(client, f"{revisions}/600/mended.json")
+        assert store(client, mended, revisions) == f"{revisions}/601"
+        assert "Accepted" in get(client, f"{revisions}/601")
+
+
 def damage_one_file(settings):
     """Overwrites a few bytes of one revision's file, which happens to be revision 39's.
 
@@ -72,4 +86,5 @@ def check_damage_costs_one_file():
 
 
 check_old_files_fit()
+check_old_revision_is_mended()
 check_damage_costs_one_file()
