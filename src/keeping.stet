@@ -6,10 +6,7 @@
 // n × n / 2 numbers at worst.
 part keeping_proofs
 
-import ./plan { max_parts }
-
-// The most that a cable can take.
-const max_extra_fs = 1_000_000_000_000_000
+import ./plan { max_cable_fs, max_parts }
 
 // A tree's cables are listed with each after the one that leads to its parent.
 pub data Cable {
@@ -20,7 +17,7 @@ pub data Cable {
 
 pub spec fn are_sound(cables: [Cable]) -> Bool {
   cables.size <= max_parts and every at, cable in cables {
-    parent(cables, at) < at and 0 <= cable.extra_fs <= max_extra_fs and cable.spare_fs >= 0
+    parent(cables, at) < at and 0 <= cable.extra_fs <= max_cable_fs and cable.spare_fs >= 0
   }
 }
 
@@ -59,7 +56,7 @@ pub fn choose(cables: [Cable]) -> List<Bool> {
   for at, cable in cables {
     invariant kept.size == at and added.size == at
     invariant every i in 0..at {
-      0 <= added[i] <= at * max_extra_fs and is_step(cables, kept, added, i)
+      0 <= added[i] <= at * max_cable_fs and is_step(cables, kept, added, i)
     }
 
     if_cut_fs = if cable.upstream is some(above) { added[above] } else { 0 }
@@ -95,7 +92,7 @@ fn tolerances_below(cables: [Cable]) -> List<List<Int>> {
     invariant below.size == cables.size
     invariant every hub, tolerances in below { sums_up(tolerances, cables, hub, max(at, hub + 1)) }
     invariant every tolerances in below {
-      every tolerance in tolerances { tolerance >= (at - cables.size) * max_extra_fs }
+      every tolerance in tolerances { tolerance >= (at - cables.size) * max_cable_fs }
     }
 
     spec unsorted = below[at]

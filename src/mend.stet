@@ -4,7 +4,7 @@
 part mend_proofs
 
 import ./keeping { Cable }
-import ./plan { Bus, Millimeters, Part }
+import ./plan { Bus, Millimeters, Part, max_path_fs }
 import ./report { Path, Report, is_leaf, total_fs }
 import ./timing { above_of, allows, is_in_time, is_slowest_through, passes, path_fs }
 import ./tree { Tree }
@@ -99,10 +99,10 @@ pub fn Mend.of(report: Report) -> Mend {
   }
 
   proof none_is_stuck(report)
-  prove tree.bus.budget_ps * 1_000 <= timing.max_path_fs by {
+  prove tree.bus.budget_ps * 1_000 <= max_path_fs by {
     timing.agrees_with_report(tree, report.over_budget[0].end)
     prove timing.delays_fs(tree, timing.present_lengths(tree))[report.over_budget[0].end]
-      <= timing.max_path_fs
+      <= max_path_fs
   }
 
   :lengths(given_back(tree, fewest_cuts(tree)))
@@ -166,8 +166,7 @@ fn stuck_paths(report: Report) -> List<Stuck> {
 
 // Takes as few cables as possible all the way down to their minimums.
 fn fewest_cuts(tree: Tree) -> List<Millimeters> {
-  proved require is_mend(tree, shortest_lengths(tree))
-    and tree.bus.budget_ps * 1_000 <= timing.max_path_fs
+  proved require is_mend(tree, shortest_lengths(tree)) and tree.bus.budget_ps * 1_000 <= max_path_fs
   claim is_mend(tree, result) and is_fewest(tree, result)
   claim never panics
 

@@ -2,10 +2,17 @@
 import json { Json }
 import scan
 
-// The limits are far beyond any real bus. Together they keep the longest possible path, counted in
-// femtoseconds, inside an Int.
+// The limits are far beyond any real bus.
 pub const max_parts = 2_000
 pub const max_cable_mm = 1_000_000_000
+const max_ps_per_m = 1_000_000
+const max_hub_ps = 1_000_000_000_000
+
+// They keep every delay inside an Int, when it's counted in femtoseconds. A millimeter of cable at
+// a picosecond per meter takes exactly one.
+pub const max_cable_fs = max_cable_mm * max_ps_per_m
+pub const max_part_fs = max_cable_fs + max_hub_ps * 1_000
+pub const max_path_fs = max_parts * max_part_fs
 
 // This has room for the most parts with the longest names, and keeps a file small enough for one
 // row.
@@ -13,8 +20,8 @@ pub const max_file_bytes = 1_000_000
 
 pub type Millimeters = Int where 0 <= it <= max_cable_mm
 pub type StepMillimeters = Int where 1 <= it <= max_cable_mm
-pub type PicosecondsPerMeter = Int where 1 <= it <= 1_000_000
-pub type HubPicoseconds = Int where 0 <= it <= 1_000_000_000_000
+pub type PicosecondsPerMeter = Int where 1 <= it <= max_ps_per_m
+pub type HubPicoseconds = Int where 0 <= it <= max_hub_ps
 pub type NonNegative = Int where it >= 0
 pub type Positive = Int where it >= 1
 

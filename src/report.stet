@@ -2,6 +2,7 @@
 //
 // Delays are added up in femtoseconds, since a millimeter at a picosecond per meter takes exactly
 // one. Only a path's total is rounded.
+import ./plan { max_part_fs }
 import ./tree { Tree, route_to }
 
 pub type Kind = cable | hub
@@ -189,7 +190,7 @@ fn measure(tree: Tree) -> List<Path> {
   for at, node in tree.nodes {
     invariant paths.size == at and describes(tree, paths)
     invariant every path in paths {
-      0 <= path.delay_fs <= at * 2_000_000_000_000_000 and 0 <= path.tiers <= at
+      0 <= path.delay_fs <= at * max_part_fs and 0 <= path.tiers <= at
     }
 
     proof one_more_stop(tree, if node.upstream is some(above) { Int(above) } else { -1 }, at)

@@ -3,12 +3,9 @@
 // `lengths` has a cable for each of the tree's nodes, in the same order.
 part timing_proofs
 
-import ./plan { Bus, Millimeters, max_cable_mm }
+import ./plan { Bus, Millimeters, max_cable_mm, max_part_fs, max_path_fs }
 import ./report { hub_fs, total_fs }
 import ./tree { Tree, route_to }
-
-// The longest path that the format allows takes this long.
-pub const max_path_fs = 4_000_000_000_000_000_000
 
 // The exact delay from the root port to the part at `end`.
 pub spec fn path_fs(tree: Tree, lengths: [Millimeters], end: Int) -> Int {
@@ -71,7 +68,7 @@ pub fn delays_fs(tree: Tree, lengths: [Millimeters]) -> List<Int> {
   for at, node in tree.nodes {
     invariant delays.size == at
     invariant every end, delay in delays {
-      delay == path_fs(tree, lengths, end) and 0 <= delay <= at * 2_000_000_000_000_000
+      delay == path_fs(tree, lengths, end) and 0 <= delay <= at * max_part_fs
     }
 
     above_fs = if node.upstream is some(above) { delays[above] } else { 0 }
