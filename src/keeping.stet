@@ -7,6 +7,7 @@
 part keeping_proofs
 
 import ./plan { max_cable_fs, max_parts }
+import ./tree { position }
 
 // A tree's cables are listed with each after the one that leads to its parent.
 pub data Cable {
@@ -21,10 +22,7 @@ pub spec fn are_sound(cables: [Cable]) -> Bool {
   }
 }
 
-// The root's position is -1.
-pub spec fn parent(cables: [Cable], at: Int) -> Int {
-  if cables.get(at) is some(cable) and cable.upstream is some(above) { Int(above) } else { -1 }
-}
+pub spec fn parent(cables: [Cable], at: Int) -> Int { position(cables.get(at)?.upstream) }
 
 // What the kept cables add on the way from the root port, up to and including the one at `at`.
 pub spec fn added_fs(cables: [Cable], kept: [Bool], at: Int) -> Int {

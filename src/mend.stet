@@ -5,9 +5,9 @@ part mend_proofs
 
 import ./keeping { Cable }
 import ./plan { Bus, Millimeters, Part, max_path_fs }
-import ./report { Path, Report, is_leaf, total_fs }
-import ./timing { above_of, allows, is_in_time, is_slowest_through, passes, path_fs }
-import ./tree { Tree }
+import ./report { Path, Report }
+import ./timing { allows, is_in_time, is_slowest_through, passes, path_fs }
+import ./tree { Tree, above_of, is_leaf }
 
 // A path that's over the budget even with every cable at its minimum.
 pub data Stuck { path: Path, least_ps: Int }
@@ -100,7 +100,6 @@ pub fn Mend.of(report: Report) -> Mend {
 
   proof none_is_stuck(report)
   prove tree.bus.budget_ps * 1_000 <= max_path_fs by {
-    timing.agrees_with_report(tree, report.over_budget[0].end)
     prove timing.delays_fs(tree, timing.present_lengths(tree))[report.over_budget[0].end]
       <= max_path_fs
   }

@@ -11,13 +11,9 @@ proof fn needs_no_change(report: Report) {
   lengths = timing.present_lengths(tree)
   prove every end in 0..tree.nodes.size {
     if is_leaf(tree, end) { is_in_time(tree, lengths, end) }
-  } by {
-    timing.agrees_with_report(tree, end)
   }
 
-  prove every at in 0..tree.nodes.size { is_in_time(tree, lengths, at) } by {
-    timing.leaves_are_slowest(tree, lengths, at)
-  }
+  timing.leaves_are_slowest(tree, lengths)
 }
 
 proof fn filter_twice(
@@ -40,14 +36,16 @@ proof fn was_over_already(report: Report, shorter: [Millimeters]) {
     )
 
   tree = report.tree
-  prove every end in 0..tree.nodes.size { path_fs(tree, shorter, end) <= total_fs(tree, end) } by {
-    timing.agrees_with_report(tree, end)
-    timing.shorter_is_faster(tree, shorter, timing.present_lengths(tree), end)
+  present = timing.present_lengths(tree)
+  prove every end in 0..tree.nodes.size {
+    path_fs(tree, shorter, end) <= path_fs(tree, present, end)
+  } by {
+    timing.shorter_is_faster(tree, shorter, present, end)
   }
 
   filter_twice(
     report.paths,
-    path => is_leaf(tree, path.end) and total_fs(tree, path.end) > tree.bus.budget_ps * 1_000,
+    path => is_leaf(tree, path.end) and not is_in_time(tree, present, path.end),
     path => not is_in_time(tree, shorter, path.end),
     path => is_leaf(tree, path.end) and not is_in_time(tree, shorter, path.end),
   )
@@ -63,9 +61,7 @@ proof fn none_is_stuck(report: Report) {
     if is_leaf(tree, end) { is_in_time(tree, shortest, end) }
   }
 
-  prove every at in 0..tree.nodes.size { is_in_time(tree, shortest, at) } by {
-    timing.leaves_are_slowest(tree, shortest, at)
-  }
+  timing.leaves_are_slowest(tree, shortest)
 }
 
 proof fn minimums_are_fastest(tree: Tree, end: Int) {

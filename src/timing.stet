@@ -1,16 +1,26 @@
-// How near the budget a tree's paths are, with its own cables or with others.
+// The delays of a tree's paths, and how near the budget they are, with its own cables or with
+// others. A report and a mend both build on `path_fs`, which `delays_fs` works out.
+//
+// Delays are added up in femtoseconds, and only a path's total is rounded.
 //
 // `lengths` has a cable for each of the tree's nodes, in the same order.
 part timing_proofs
 
 import ./plan { Bus, Millimeters, max_cable_mm, max_part_fs, max_path_fs }
-import ./report { hub_fs, total_fs }
-import ./tree { Tree, route_to }
+import ./tree { Tree, above_of, is_leaf, leaves_are_worst, route_to }
+
+pub spec fn cable_fs(tree: Tree, lengths: [Millimeters], at: Int) -> Int {
+  (lengths.get(at) else 0) * tree.bus.cable_ps_per_m
+}
+
+pub spec fn hub_fs(tree: Tree, at: Int) -> Int {
+  node = tree.nodes.get(at) else return 0
+  if node.model is some(model) { model.delay_ps * 1_000 } else { 0 }
+}
 
 // The exact delay from the root port to the part at `end`.
 pub spec fn path_fs(tree: Tree, lengths: [Millimeters], end: Int) -> Int {
-  route_to(tree.nodes, end)
-    .sum(at => (lengths.get(at) else 0) * tree.bus.cable_ps_per_m + hub_fs(tree, at))
+  route_to(tree.nodes, end).sum(at => cable_fs(tree, lengths, at) + hub_fs(tree, at))
 }
 
 pub spec fn is_in_time(tree: Tree, lengths: [Millimeters], end: Int) -> Bool {
@@ -45,12 +55,12 @@ pub spec fn is_slowest_through(tree: Tree, lengths: [Millimeters], at: Int, dela
   }
 }
 
-// With its own cables, a path has the delay that its report gives.
-pub proof fn agrees_with_report(tree: Tree, end: Int) {
-  claim path_fs(tree, present_lengths(tree), end) == total_fs(tree, end)
-}
-
 pub fn present_lengths(tree: Tree) -> List<Millimeters> {
+  // Claims call this as well as code, so it has a claim of its own.
+  claim result.size == tree.nodes.size
+  claim every at, node in tree.nodes { result[at] == node.part.cable_mm }
+  claim never panics
+
   tree.nodes.map(node => node.part.cable_mm)
 }
 

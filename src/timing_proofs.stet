@@ -1,18 +1,12 @@
 // How a path's delay depends on its cables.
 part of timing
 
+// A path is its parent's path, with one more cable and perhaps a hub.
 pub proof fn one_more_cable(tree: Tree, lengths: [Millimeters], at: Int) {
   require 0 <= at < tree.nodes.size == lengths.size
   claim path_fs(tree, lengths, at)
-    == path_fs(tree, lengths, above_of(tree, at))
-      + lengths[at] * tree.bus.cable_ps_per_m
-      + hub_fs(tree, at)
+    == path_fs(tree, lengths, above_of(tree, at)) + cable_fs(tree, lengths, at) + hub_fs(tree, at)
   claim route_to(tree.nodes, at) == route_to(tree.nodes, above_of(tree, at)) + [at]
-}
-
-// The position of a part's parent. The root's is -1.
-pub spec fn above_of(tree: Tree, at: Int) -> Int {
-  if tree.nodes.get(at) is some(node) and node.upstream is some(above) { Int(above) } else { -1 }
 }
 
 pub proof fn changing_one(tree: Tree, lengths: [Millimeters], at: Int, mm: Millimeters, end: Int) {
@@ -95,18 +89,19 @@ pub proof fn shorter_is_faster(
 }
 
 // If no path to a leaf is over the budget, then no part on the way is.
-pub proof fn leaves_are_slowest(tree: Tree, lengths: [Millimeters], at: Int) {
-  require 0 <= at < tree.nodes.size == lengths.size
+pub proof fn leaves_are_slowest(tree: Tree, lengths: [Millimeters]) {
+  require tree.nodes.size == lengths.size
   require every end in 0..tree.nodes.size {
-    if report.is_leaf(tree, end) { is_in_time(tree, lengths, end) }
+    if is_leaf(tree, end) { is_in_time(tree, lengths, end) }
   }
 
-  claim is_in_time(tree, lengths, at)
-  decreases tree.nodes.size - at
+  claim every at in 0..tree.nodes.size { is_in_time(tree, lengths, at) } by {
+    leaves_are_worst(tree, end => path_fs(tree, lengths, end), tree.bus.budget_ps * 1_000, at)
+  }
 
-  if tree.nodes.find_where(node => node.part.parent == tree.nodes[at].part.name) is some(child) {
-    prove above_of(tree, child) == at
-    one_more_cable(tree, lengths, child)
-    leaves_are_slowest(tree, lengths, child)
+  prove every end in 0..tree.nodes.size {
+    path_fs(tree, lengths, above_of(tree, end)) <= path_fs(tree, lengths, end)
+  } by {
+    one_more_cable(tree, lengths, end)
   }
 }

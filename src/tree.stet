@@ -32,6 +32,18 @@ spec fn are_distinct(a: Part, b: Part) -> Bool {
   a.name != b.name and (a.parent != b.parent or a.port != b.port)
 }
 
+// The position that an `upstream` stands for. The root port's is -1, since it's before every part.
+pub spec fn position(upstream: Size?) -> Int {
+  if upstream is some(above) { Int(above) } else { -1 }
+}
+
+// The position of what the part at `at` is plugged into.
+pub spec fn above_of(tree: Tree, at: Int) -> Int { position(tree.nodes.get(at)?.upstream) }
+
+pub spec fn is_leaf(tree: Tree, at: Int) -> Bool {
+  tree.nodes.get(at) is some(end) and every node in tree.nodes { node.part.parent != end.part.name }
+}
+
 // Whether `stops` are the positions of parts that lead from the root port to the one at `end`. This
 // goes by the names in the plan, and not by `upstream`.
 pub spec fn is_route(nodes: [Node], stops: [Int], end: Int) -> Bool {
@@ -82,6 +94,23 @@ proof fn has_no_other_route(tree: Tree, end: Int, stops: [Int]) {
     prove tree.nodes[end].part.parent == tree.nodes[above].part.name
     prove tree.nodes[end].upstream is some(upstream) and upstream == above
     has_no_other_route(tree, above, stops[..stops.size - 1])
+  }
+}
+
+// What never falls on the way from a part to its child, such as a delay or a depth, is within a
+// limit everywhere if it is at the leaves.
+pub proof fn leaves_are_worst(tree: Tree, amount: fn(Int) -> Int, limit: Int, at: Int) {
+  require 0 <= at < tree.nodes.size
+  require every end in 0..tree.nodes.size {
+    amount(above_of(tree, end)) <= amount(end) and if is_leaf(tree, end) { amount(end) <= limit }
+  }
+
+  claim amount(at) <= limit
+  decreases tree.nodes.size - at
+
+  if tree.nodes.find_where(node => node.part.parent == tree.nodes[at].part.name) is some(child) {
+    prove above_of(tree, child) == at
+    leaves_are_worst(tree, amount, limit, child)
   }
 }
 
