@@ -1,4 +1,5 @@
-// Chooses the most cables that can keep their lengths, when the others are at their minimums.
+// Chooses the most cables that can keep their lengths, when the others are as short as a mend
+// may make them.
 //
 // No greedy rule finds that, since one short cut near the root may spare many long ones below it.
 // So this works out, from the leaves up, how many cables can be kept below each part for any delay
@@ -12,7 +13,7 @@ import ./tree { position }
 // A tree's cables are listed with each after the one that leads to its parent.
 pub data Cable {
   upstream: Size?,  // The position of that one, or none on the root port.
-  extra_fs: Int,    // The delay that keeping this cable adds, over its minimum.
+  extra_fs: Int,    // The delay that keeping this cable adds, over its shortest length.
   spare_fs: Int,    // The most that can be added to the slowest path through it.
 }
 

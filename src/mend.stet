@@ -1,15 +1,13 @@
 // Finds the fewest cables to shorten, so that no path is over the budget.
-//
-// Here a cable is "at its minimum" when it's as short as its minimum and the bus's step allow.
 part mend_proofs
 
 import ./keeping { Cable }
-import ./plan { Bus, Millimeters, Part, max_path_fs }
+import ./plan { Bus, Millimeters, Part, StepMillimeters, max_path_fs }
 import ./report { Path, Report }
 import ./timing { allows, is_in_time, is_slowest_through, passes, path_fs }
 import ./tree { Tree, above_of, is_leaf }
 
-// A path that's over the budget even with every cable at its minimum.
+// A path that's over the budget even with every cable at its shortest.
 pub data Stuck { path: Path, least_ps: Int }
 
 pub type Mend =
@@ -17,19 +15,23 @@ pub type Mend =
   | impossible(List<Stuck>)
 
 // The lengths that a mend may give a part's cable. This doesn't share `Part.shortest_mm`.
-pub spec fn may_be(part: Part, bus: Bus, mm: Int) -> Bool {
+pub spec fn may_be(part: Part, bus: Bus, step_mm: StepMillimeters, mm: Int) -> Bool {
   if mm == part.cable_mm { return true }
-  if mm % bus.cable_step_mm != 0 { return false }
+  if mm % step_mm != 0 { return false }
   if part.min_cable_mm is some(some(own)) { return own <= mm < part.cable_mm }
   bus.min_cable_mm <= mm < part.cable_mm
 }
 
 // Each cable is as it was, or is a shorter multiple of the step that isn't below its minimum. No
 // part is over the budget.
-pub spec fn is_mend(tree: Tree, lengths: [Millimeters]) -> Bool {
+spec fn is_mend_in_steps(tree: Tree, step_mm: StepMillimeters, lengths: [Millimeters]) -> Bool {
   lengths.size == tree.nodes.size and every at, node in tree.nodes {
-    may_be(node.part, tree.bus, lengths[at]) and is_in_time(tree, lengths, at)
+    may_be(node.part, tree.bus, step_mm, lengths[at]) and is_in_time(tree, lengths, at)
   }
+}
+
+pub spec fn is_mend(tree: Tree, lengths: [Millimeters]) -> Bool {
+  is_mend_in_steps(tree, tree.bus.cable_step_mm, lengths)
 }
 
 spec fn is_changed(tree: Tree, lengths: [Millimeters], at: Int) -> Bool {
@@ -57,10 +59,10 @@ spec fn is_tight(tree: Tree, lengths: [Millimeters], at: Int) -> Bool {
   }
 }
 
-// They're just the leaves' paths that are over at the minimums, each with the delay that it has
-// then.
-spec fn are_stuck(report: Report, stuck: [Stuck]) -> Bool {
-  shortest = shortest_lengths(report.tree)
+// They're just the leaves' paths that are over with every cable at its shortest, each with the
+// delay that it has then.
+spec fn are_stuck(report: Report, step_mm: StepMillimeters, stuck: [Stuck]) -> Bool {
+  shortest = shortest_lengths(report.tree, step_mm)
   stuck.map(each => each.path) == report.paths.filter(path => {
     is_leaf(report.tree, path.end) and not is_in_time(report.tree, shortest, path.end)
   })
@@ -80,7 +82,7 @@ pub fn Mend.of(report: Report) -> Mend {
 
   claim if result is :impossible(stuck) {
     stuck.size > 0
-      and are_stuck(report, stuck)
+      and are_stuck(report, report.tree.bus.cable_step_mm, stuck)
       and every other: List<Millimeters> { not is_mend(report.tree, other) }
   }
 
@@ -92,13 +94,9 @@ pub fn Mend.of(report: Report) -> Mend {
     return :lengths(timing.present_lengths(tree))
   }
 
-  stuck = stuck_paths(report)
-  if not stuck.is_empty() {
-    proof minimums_are_fastest(tree, stuck[0].path.end)
-    return :impossible(stuck)
-  }
+  stuck = stuck_paths(report, tree.bus.cable_step_mm)
+  if not stuck.is_empty() { return :impossible(stuck) }
 
-  proof none_is_stuck(report)
   prove tree.bus.budget_ps * 1_000 <= max_path_fs by {
     prove timing.delays_fs(tree, timing.present_lengths(tree))[report.over_budget[0].end]
       <= max_path_fs
@@ -107,69 +105,66 @@ pub fn Mend.of(report: Report) -> Mend {
   :lengths(given_back(tree, fewest_cuts(tree)))
 }
 
-// What `is_mend` would say of the same plan, if it gave no step.
-spec fn is_mend_without_step(tree: Tree, lengths: [Millimeters]) -> Bool {
-  lengths.size == tree.nodes.size and every at, node in tree.nodes {
-    may_be(node.part, Bus { ..tree.bus, cable_step_mm: 1 }, lengths[at])
-      and is_in_time(tree, lengths, at)
-  }
-}
-
 // Whether cables that are cut to any length would mend the plan.
-pub fn exists_without_step(tree: Tree) -> Bool {
-  claim result == any lengths: List<Millimeters> { is_mend_without_step(tree, lengths) }
+pub fn exists_without_step(report: Report) -> Bool {
+  claim result == any lengths: List<Millimeters> { is_mend_in_steps(report.tree, 1, lengths) }
   claim never panics
 
-  stepless = Bus { ..tree.bus, cable_step_mm: 1 }
-  shortest = tree.nodes.map(node => node.part.shortest_mm(stepless))
-  is_mended =
-    timing.delays_fs(tree, shortest).all(delay_fs => delay_fs.ceil_div(1_000) <= tree.bus.budget_ps)
-  prove every other: List<Millimeters> {
-    every end in 0..tree.nodes.size {
-      if is_mend_without_step(tree, other) { is_in_time(tree, shortest, end) }
-    }
-  } by {
-    timing.shorter_is_faster(tree, shortest, other, end)
-  }
-
-  is_mended
+  stuck_paths(report, step_mm: 1).is_empty()
 }
 
-fn shortest_lengths(tree: Tree) -> List<Millimeters> {
+// Each cable at its shortest, which is as short as its minimum and the step allow.
+fn shortest_lengths(tree: Tree, step_mm: StepMillimeters) -> List<Millimeters> {
   claim result.size == tree.nodes.size
   claim every at, node in tree.nodes {
-    may_be(node.part, tree.bus, result[at]) and every mm: Millimeters {
-      if may_be(node.part, tree.bus, mm) { result[at] <= mm }
+    may_be(node.part, tree.bus, step_mm, result[at]) and every mm: Millimeters {
+      if may_be(node.part, tree.bus, step_mm, mm) { result[at] <= mm }
     }
   }
 
   claim never panics
 
-  tree.nodes.map(node => node.part.shortest_mm(tree.bus))
+  bus = Bus { ..tree.bus, cable_step_mm: step_mm }
+  tree.nodes.map(node => node.part.shortest_mm(bus))
 }
 
-fn stuck_paths(report: Report) -> List<Stuck> {
-  claim are_stuck(report, result)
+fn stuck_paths(report: Report, step_mm: StepMillimeters) -> List<Stuck> {
+  claim are_stuck(report, step_mm, result)
+
+  // There's a mend in these steps just when no path is stuck.
+  claim if result.is_empty() {
+    is_mend_in_steps(report.tree, step_mm, shortest_lengths(report.tree, step_mm))
+  } else {
+    every other: List<Millimeters> { not is_mend_in_steps(report.tree, step_mm, other) }
+  }
+
   claim never panics
 
   tree = report.tree
-  shortest = shortest_lengths(tree)
+  shortest = shortest_lengths(tree, step_mm)
   least_ps = timing.delays_fs(tree, shortest).map(delay_fs => delay_fs.ceil_div(1_000))
   over = report.over_budget.filter(path => least_ps[path.end] > tree.bus.budget_ps)
   prove over == report.over_budget.filter(path => not is_in_time(tree, shortest, path.end))
   proof was_over_already(report, shortest)
   stuck = over.map(path => Stuck { path, least_ps: least_ps[path.end] })
   prove stuck.map(each => each.path) == over
+  proof if stuck.is_empty() {
+    none_is_stuck(report, step_mm)
+  } else {
+    shortest_is_fastest(tree, step_mm, stuck[0].path.end)
+  }
+
   stuck
 }
 
-// Takes as few cables as possible all the way down to their minimums.
+// Takes as few cables as possible all the way down to their shortest.
 fn fewest_cuts(tree: Tree) -> List<Millimeters> {
-  proved require is_mend(tree, shortest_lengths(tree)) and tree.bus.budget_ps * 1_000 <= max_path_fs
+  proved require is_mend(tree, shortest_lengths(tree, tree.bus.cable_step_mm))
+    and tree.bus.budget_ps * 1_000 <= max_path_fs
   claim is_mend(tree, result) and is_fewest(tree, result)
   claim never panics
 
-  shortest = shortest_lengths(tree)
+  shortest = shortest_lengths(tree, tree.bus.cable_step_mm)
   slowest = timing.slowest_through(tree, shortest)
   cables = List.filled_by(tree.nodes.size, at => Cable {
     upstream: tree.nodes[at].upstream,

@@ -120,7 +120,7 @@ test "a mend clears every path, keeps to the minimums, and cuts no more than it 
     model.draw_with_step(seed, size),
   ] {
     changes = changes_for(drawn)
-    expect (changes is none) == not drawn.at_minimums().over_budget().is_empty()
+    expect (changes is none) == not drawn.at_shortest().over_budget().is_empty()
     if changes is some(found) { drawn.expect_mended_by(found) }
   }
 }

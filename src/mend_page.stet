@@ -12,7 +12,7 @@ import ./wording
 pub fn content(report: Report, mend: Mend) -> Html {
   advice = match mend {
     :lengths(lengths) => changes(report.tree, lengths)
-    :impossible(stuck) => stuck_table(report.tree, stuck)
+    :impossible(stuck) => stuck_table(report, stuck)
   }
 
   """
@@ -70,10 +70,11 @@ fn change_row(node: Node, new_mm: Millimeters) -> Html {
     """
 }
 
-fn stuck_table(tree: Tree, stuck: [Stuck]) -> Html {
+fn stuck_table(report: Report, stuck: [Stuck]) -> Html {
+  tree = report.tree
   """
     <p>{no_mend(tree.bus)} The budget is {ps(tree.bus.budget_ps)}.</p>
-    {cut_to_length_note(tree)}<h2>Paths that can't be mended: {stuck.size}</h2>
+    {cut_to_length_note(report)}<h2>Paths that can't be mended: {stuck.size}</h2>
     <table id="stuck">
     <tr><th>Path<th class="number">Least delay
     {stuck.map(each => stuck_row(tree, each))}</table>
@@ -81,8 +82,8 @@ fn stuck_table(tree: Tree, stuck: [Stuck]) -> Html {
 }
 
 // This is for a plan that has no mend.
-fn cut_to_length_note(tree: Tree) -> Html {
-  if not mend.exists_without_step(tree) { return "" }
+fn cut_to_length_note(report: Report) -> Html {
+  if not mend.exists_without_step(report) { return "" }
   """
     <p><b>Cables cut to any length would mend this plan.</b> Leaving out cable_step_mm shows how.</p>
     """

@@ -40,7 +40,7 @@ test "a plan that's too deep has the same advice, and a warning" {
 test "a drawn plan's page agrees with the model" (seed: Int, size: PartCount) {
   drawn = each(model.draw_with_minimums(seed, size), model.draw_with_step(seed, size))
   page = page_for(drawn.file())
-  stuck = drawn.at_minimums().over_budget()
+  stuck = drawn.at_shortest().over_budget()
   expect page.contains("will still be rejected") == not drawn.too_deep().is_empty()
   expect page.contains("nothing to shorten") == drawn.over_budget().is_empty()
   expect page.contains("no mend") == not stuck.is_empty()
@@ -72,7 +72,7 @@ test "the page suggests leaving out the step just when that would give a plan it
   stepless = Drawn { ..stepped, step_mm: none }
 
   // The answer changes at the least delays that cables can reach, with the step and without it.
-  edges = [stepped, stepless].map(drawn => drawn.budget_ps - drawn.at_minimums().margin_ps())
+  edges = [stepped, stepless].map(drawn => drawn.budget_ps - drawn.at_shortest().margin_ps())
   for budget_ps in edges.flat_map(least_ps => [max(least_ps - 1, 0), least_ps]) {
     with_steps = Drawn { ..stepped, budget_ps }
     without = Drawn { ..stepless, budget_ps }

@@ -51,12 +51,12 @@ proof fn was_over_already(report: Report, shorter: [Millimeters]) {
   )
 }
 
-proof fn none_is_stuck(report: Report) {
-  require are_stuck(report, [])
-  claim is_mend(report.tree, shortest_lengths(report.tree))
+proof fn none_is_stuck(report: Report, step_mm: StepMillimeters) {
+  require are_stuck(report, step_mm, [])
+  claim is_mend_in_steps(report.tree, step_mm, shortest_lengths(report.tree, step_mm))
 
   tree = report.tree
-  shortest = shortest_lengths(tree)
+  shortest = shortest_lengths(tree, step_mm)
   prove every end in 0..tree.nodes.size {
     if is_leaf(tree, end) { is_in_time(tree, shortest, end) }
   }
@@ -64,12 +64,12 @@ proof fn none_is_stuck(report: Report) {
   timing.leaves_are_slowest(tree, shortest)
 }
 
-proof fn minimums_are_fastest(tree: Tree, end: Int) {
-  require 0 <= end < tree.nodes.size and not is_in_time(tree, shortest_lengths(tree), end)
+proof fn shortest_is_fastest(tree: Tree, step_mm: StepMillimeters, end: Int) {
+  require 0 <= end < tree.nodes.size and not is_in_time(tree, shortest_lengths(tree, step_mm), end)
   claim every other: List<Millimeters> {
-    if is_mend(tree, other) { false }
+    if is_mend_in_steps(tree, step_mm, other) { false }
   } by {
-    timing.shorter_is_faster(tree, shortest_lengths(tree), other, end)
+    timing.shorter_is_faster(tree, shortest_lengths(tree, step_mm), other, end)
   }
 }
 
@@ -83,14 +83,14 @@ spec fn stand_for(cables: [Cable], tree: Tree, shortest: [Millimeters]) -> Bool 
   }
 }
 
-// Each cable is as it was if it's kept, and otherwise at its minimum.
+// Each cable is as it was if it's kept, and otherwise at its shortest.
 spec fn carry_out(cuts: [Millimeters], kept: [Bool], tree: Tree, shortest: [Millimeters]) -> Bool {
   cuts.size == kept.size == shortest.size == tree.nodes.size and every at, mm in cuts {
     mm == if kept[at] { tree.nodes[at].part.cable_mm } else { shortest[at] }
   }
 }
 
-// A path to `end` takes what it would at the minimums, plus what its kept cables add.
+// A path to `end` takes what it would with the shortest cables, plus what its kept cables add.
 proof fn kept_cables_add_up(
   tree: Tree,
   shortest: [Millimeters],
@@ -168,7 +168,7 @@ proof fn mend_can_be_kept(
   cables: [Cable],
   other: [Millimeters],
 ) {
-  require shortest == shortest_lengths(tree)
+  require shortest == shortest_lengths(tree, tree.bus.cable_step_mm)
     and stand_for(cables, tree, shortest)
     and is_mend(tree, other)
   claim keeping.can_keep(cables, left_alone(tree, other))
@@ -214,7 +214,7 @@ proof fn most_kept_is_fewest_cut(
   kept: [Bool],
   cuts: [Millimeters],
 ) {
-  require shortest == shortest_lengths(tree) and is_mend(tree, shortest)
+  require shortest == shortest_lengths(tree, tree.bus.cable_step_mm) and is_mend(tree, shortest)
   require stand_for(cables, tree, shortest) and carry_out(cuts, kept, tree, shortest)
   require keeping.can_keep(cables, kept)
   require every other: List<Bool> {

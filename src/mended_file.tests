@@ -34,7 +34,7 @@ test "a drawn plan's mended file is the same plan, with the fewest cables shorte
 ) {
   drawn = each(model.draw_with_minimums(seed, size), model.draw_with_step(seed, size))
   file = mended(drawn.file(), room: 0)
-  expect (file is none) == not drawn.at_minimums().over_budget().is_empty()
+  expect (file is none) == not drawn.at_shortest().over_budget().is_empty()
   if file is some(written) {
     var changes = Map<Text, Int>()
     for i, piece in drawn.pieces {

@@ -109,7 +109,7 @@ pub fn draw_with_step(seed: Int, size: PartCount) -> Drawn {
 // mend to find.
 fn Drawn.tight_budget_ps(self, edit rng: random.Rng) -> Int {
   most_ps = @budget_ps - @margin_ps()
-  least_ps = @budget_ps - @at_minimums().margin_ps()
+  least_ps = @budget_ps - @at_shortest().margin_ps()
   between = least_ps + rng.below(most_ps - least_ps + 1) / pick(edit rng, [1, 4])
   pick(edit rng, [max(least_ps - 1, 0), least_ps, between, between, between, most_ps])
 }
@@ -268,7 +268,8 @@ fn Drawn.shortest_mm(self, piece: Piece) -> Int {
   piece.cable_mm
 }
 
-pub fn Drawn.at_minimums(self) -> Drawn {
+// The same plan, with every cable as short as its minimum and the step allow.
+pub fn Drawn.at_shortest(self) -> Drawn {
   Drawn { ..self, pieces: @pieces.map(piece => Piece { ..piece, cable_mm: @shortest_mm(piece) }) }
 }
 
@@ -279,7 +280,7 @@ pub fn Drawn.with_lengths(self, lengths: Map<Text, Int>) -> Drawn {
   Drawn { ..self, pieces }
 }
 
-// Tries every set of cables at their minimums, so it only suits a small plan.
+// Tries every set of cables at their shortest, so it only suits a small plan.
 pub fn Drawn.fewest_changes(self) -> Int? {
   routes = @routes().map(route => route.map(piece => @pieces.find(piece) else panic("it's listed")))
   var counts = List<Int>()

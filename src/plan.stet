@@ -57,8 +57,8 @@ pub data Part {
   where min_cable_mm is none or (min_cable_mm is some(some(least)) and least <= cable_mm),
     "must have a min_cable_mm from 0 to its cable_mm, or leave it out"
 
-// The least that this part's cable can be shortened to. That's its own length, if no multiple of
-// the step lies between its minimum and that.
+// The least that this part's cable can be shortened to, which is the first multiple of the step
+// from its minimum up. It's the cable's own length, if that multiple is no shorter.
 pub fn Part.shortest_mm(self, bus: Bus) -> Millimeters {
   minimum = if @min_cable_mm is some(some(own)) { own } else { bus.min_cable_mm }
   min(minimum.round_up(bus.cable_step_mm), @cable_mm)
