@@ -2,8 +2,8 @@
 import markup
 import time
 import server/store { Page }
-import ./report_page
 import ./state { Revision }
+import ./wording { ps, verdict }
 
 pub data Entry { plan_id: Text, number: Int, revision: Revision }
 
@@ -72,8 +72,8 @@ fn entry_row(entry: Entry) -> Html {
   summary = entry.revision.summary
   """
     <tr><td><a href="/plans/{entry.plan_id}/revisions/{entry.number}">{summary.name}, revision {entry.number}</a>
-    <td>{to_the_minute(entry.revision.uploaded)}<td>{report_page.verdict(summary.is_accepted)}
-    <td class="number">{report_page.ps(summary.bus.budget_ps)}<td class="number">{summary.paths_over_budget}
+    <td>{to_the_minute(entry.revision.uploaded)}<td>{verdict(summary.is_accepted)}
+    <td class="number">{ps(summary.bus.budget_ps)}<td class="number">{summary.paths_over_budget}
     <td class="number">{summary.bus.tier_limit}<td class="number">{summary.paths_too_deep}
     """
 }

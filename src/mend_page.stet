@@ -4,10 +4,9 @@ import markup
 import ./mend { Mend, Stuck }
 import ./plan { Bus, Millimeters }
 import ./report { Report }
-import ./report_page { mm, ps }
 import ./timing
 import ./tree { Node, Tree }
-import ./wording
+import ./wording { mm, ps }
 
 pub fn content(report: Report, mend: Mend) -> Html {
   advice = match mend {

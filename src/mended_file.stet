@@ -3,6 +3,10 @@ import json
 import ./plan { Millimeters, Part, Plan }
 import ./tree { Tree }
 
+// The limit of 1,000,000 bytes on an upload once counted its form too, and this left 10,000 for
+// that. It stays, since changing it would change the downloads of revisions that are stored.
+const max_indented_bytes = 990_000
+
 // The plans are the same, including the order of their parts, except that each of the tree's parts
 // has the cable that `lengths` gives it.
 spec fn differs_by(mended: Plan, original: Plan, tree: Tree, lengths: [Millimeters]) -> Bool {
@@ -19,9 +23,14 @@ spec fn differs_by(mended: Plan, original: Plan, tree: Tree, lengths: [Millimete
 }
 
 // `tree` is the file's own, and `lengths` has a cable for each of its nodes. The result is indented
-// if it then has at most `room` bytes. Otherwise it has no blanks, so shorter cables can't make it
-// larger than `file`.
-pub fn write(file: Str, tree: Tree, lengths: [Millimeters], room: Size) -> Text {
+// if it then has at most `max_indented` bytes. Otherwise it has no blanks, so shorter cables can't
+// make it larger than `file`.
+pub fn write(
+  file: Str,
+  tree: Tree,
+  lengths: [Millimeters],
+  max_indented: Size = max_indented_bytes,
+) -> Text {
   require lengths.size == tree.nodes.size
 
   // This holds because the file is read back on every call.
@@ -41,7 +50,7 @@ pub fn write(file: Str, tree: Tree, lengths: [Millimeters], room: Size) -> Text 
 
   compact = document.json()
   indented = "{json.pretty(compact)}\n"
-  written = if indented.size <= room { indented } else { compact }
+  written = if indented.size <= max_indented { indented } else { compact }
   if plan.parse(written) != mended { panic("the file that's written is the mended plan") }
   written
 }

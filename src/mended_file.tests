@@ -2,10 +2,10 @@ import ./mend { Mend }
 import ./model { PartCount, max_few_parts }
 import ./samples { desk, report_of, rig }
 
-fn mended(file: Str, room: Size = 1_000_000) -> Text? {
+fn mended(file: Str, max_indented: Size = max_indented_bytes) -> Text? {
   report = report_of(file)
   :lengths(lengths) = Mend.of(report) else return none
-  write(file, report.tree, lengths, room)
+  write(file, report.tree, lengths, max_indented)
 }
 
 test "only the lengths change, and no field is added, dropped or moved" {
@@ -18,14 +18,15 @@ test "only the lengths change, and no field is added, dropped or moved" {
 
   uploaded = each("", "\u{feff}\r\n")
     + file.replace("LENGTH", "500").replace("cable_mm", each("cable_mm", `\u0063able_mm`))
-  expect mended(uploaded, room: 0) == file.replace("LENGTH", "93")
+  expect mended(uploaded, max_indented: 0) == file.replace("LENGTH", "93")
 }
 
 test "the file is indented only if there's room for that" {
   indented = mended(rig()) else panic("there's a mend")
   expect indented.starts_with("\{\n  \"name\": \"Rig\",\n") and indented.ends_with("}\n")
-  expect mended(rig(), room: indented.size) == indented
-  expect mended(rig(), room: indented.size - 1) == indented.replace(" ", "").replace("\n", "")
+  expect mended(rig(), max_indented: indented.size) == indented
+  expect mended(rig(), max_indented: indented.size - 1)
+    == indented.replace(" ", "").replace("\n", "")
 }
 
 test "a drawn plan's mended file is the same plan, with the fewest cables shortened" (
@@ -33,7 +34,7 @@ test "a drawn plan's mended file is the same plan, with the fewest cables shorte
   size: PartCount,
 ) {
   drawn = each(model.draw_with_minimums(seed, size), model.draw_with_step(seed, size))
-  file = mended(drawn.file(), room: 0)
+  file = mended(drawn.file(), max_indented: 0)
   expect (file is none) == not drawn.at_shortest().over_budget().is_empty()
   if file is some(written) {
     var changes = Map<Text, Int>()
@@ -53,5 +54,5 @@ test "no name makes a file with no blanks grow when it's mended" (name: plan.Nam
   // Only what JSON insists on is escaped, so no spelling of the name is shorter.
   written = name.replace(`\`, `\\`).replace(`"`, `\"`)
   file = desk.replace(" ", "").replace("Desk", written)
-  expect mended(file, room: 0)?.size == file.size
+  expect mended(file, max_indented: 0)?.size == file.size
 }

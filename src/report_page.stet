@@ -4,7 +4,7 @@ import ./plan { Millimeters }
 import ./report { Path, Report }
 import ./timing
 import ./tree { Tree }
-import ./wording
+import ./wording { mm, ps, verdict }
 
 pub fn content(report: Report) -> Html {
   bus = report.tree.bus
@@ -23,14 +23,6 @@ pub fn content(report: Report) -> Html {
     {parts_table(report)}
     """
 }
-
-pub fn verdict(is_accepted: Bool) -> Html {
-  if is_accepted { "<b class='good'>Accepted</b>" } else { "<b class='bad'>Rejected</b>" }
-}
-
-pub fn ps(delay: Int) -> Text { "{delay.with_commas()} ps" }
-
-pub fn mm(length: Int) -> Text { "{length.with_commas()} mm" }
 
 fn over_budget_table(report: Report) -> Html {
   if report.over_budget.is_empty() { return "<p>Every path is within the budget.</p>" }

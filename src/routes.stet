@@ -22,9 +22,6 @@ import ./state { Upload, database }
 // The most that an upload may have besides its file. A browser's form needs far less.
 const max_form_bytes = 1_000_000
 
-// A mended file is only indented up to this size. Changing it would change revisions' downloads.
-const max_indented_bytes = 990_000
-
 type Uploads {}
 Uploads is http.Limit { rate = rate.Rate { name: "uploads", n: 1_000, per: 1h } }
 
@@ -135,7 +132,7 @@ fn download_mended(_: Anyone, request: Request, id: Str, number: Int) -> Respons
   request.compute(() => {
     report = check_stored(file).report
     :lengths(lengths) = Mend.of(report) else fail error.new(409, mend_page.no_mend(report.tree.bus))
-    mended = mended_file.write(file, report.tree, lengths, max_indented_bytes) catch _ {
+    mended = mended_file.write(file, report.tree, lengths) catch _ {
       panic("a stored file can be read")
     }
 

@@ -1,4 +1,5 @@
-// How a report's paths and elements are named for people.
+// How verdicts, amounts, paths and their elements are written for people.
+import markup
 import ./plan { root_name }
 import ./report { Element, Path }
 import ./tree { Tree, route_to }
@@ -6,6 +7,14 @@ import ./tree { Tree, route_to }
 // A longer route loses its middle. Otherwise a report could grow with the square of its plan's
 // size.
 const max_route_parts = 16
+
+pub fn verdict(is_accepted: Bool) -> Html {
+  if is_accepted { "<b class='good'>Accepted</b>" } else { "<b class='bad'>Rejected</b>" }
+}
+
+pub fn ps(delay: Int) -> Text { "{delay.with_commas()} ps" }
+
+pub fn mm(length: Int) -> Text { "{length.with_commas()} mm" }
 
 pub fn name_at(tree: Tree, at: Size) -> Str { tree.nodes[at].part.name }
 
