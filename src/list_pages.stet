@@ -2,6 +2,7 @@
 import markup
 import time
 import server/store { Page }
+import ./addresses
 import ./state { Revision }
 import ./wording { ps, verdict }
 
@@ -36,7 +37,7 @@ pub fn home(latest: Page<Entry>) -> Html {
 
 pub fn history(plan_id: Str, revisions: Page<Entry>) -> Html {
   """
-    <form method="post" action="/plans/{plan_id}/revisions" enctype="multipart/form-data">
+    <form method="post" action="{addresses.plan(plan_id)}/revisions" enctype="multipart/form-data">
     {upload_fields("Upload a revision")}
     </form>
     <h2>Revisions</h2>
@@ -71,7 +72,7 @@ fn entry_table(entries: Page<Entry>) -> Html {
 fn entry_row(entry: Entry) -> Html {
   summary = entry.revision.summary
   """
-    <tr><td><a href="/plans/{entry.plan_id}/revisions/{entry.number}">{summary.name}, revision {entry.number}</a>
+    <tr><td><a href="{addresses.revision(entry.plan_id, entry.number)}">{summary.name}, revision {entry.number}</a>
     <td>{to_the_minute(entry.revision.uploaded)}<td>{verdict(summary.is_accepted)}
     <td class="number">{ps(summary.bus.budget_ps)}<td class="number">{summary.paths_over_budget}
     <td class="number">{summary.bus.tier_limit}<td class="number">{summary.paths_too_deep}

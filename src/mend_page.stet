@@ -1,14 +1,42 @@
-// The sections of a mend's page.
+// A mend's page.
 import error
 import markup
+import server/http { Response }
+import ./addresses
+import ./layout
 import ./mend { Mend, Stuck }
 import ./plan { Bus, Millimeters }
+import ./plan_file { Checked }
 import ./report { Report }
 import ./timing
 import ./tree { Node, Tree }
 import ./wording { mm, ps }
 
-pub fn content(report: Report, mend: Mend) -> Html {
+pub fn respond(plan_id: Str, number: Int, checked: Checked) -> Response {
+  revision = addresses.revision(plan_id, number)
+  mend = Mend.of(checked.report)
+  download: Html = match mend {
+    :lengths(_) => """
+      <a href="{revision}/mended.json">Download the mended plan</a>
+      """
+    :impossible(_) => ""
+  }
+
+  layout.respond(
+    200,
+    "Mend for {checked.name}, revision {number}",
+    """
+      <nav>
+      <a href="{revision}">See the report</a>
+      <a href="{addresses.plan(plan_id)}">See all revisions, or add one</a>
+      {download}
+      </nav>
+      {content(checked.report, mend)}
+      """,
+  )
+}
+
+fn content(report: Report, mend: Mend) -> Html {
   advice = match mend {
     :lengths(lengths) => changes(report.tree, lengths)
     :impossible(stuck) => stuck_table(report, stuck)

@@ -1,12 +1,33 @@
-// The sections of a report's page.
+// A report's page.
 import markup
+import server/http { Response }
+import ./addresses
+import ./layout
 import ./plan { Millimeters }
+import ./plan_file { Checked }
 import ./report { Path, Report }
 import ./timing
 import ./tree { Tree }
 import ./wording { mm, ps, verdict }
 
-pub fn content(report: Report) -> Html {
+pub fn respond(plan_id: Str, number: Int, checked: Checked) -> Response {
+  revision = addresses.revision(plan_id, number)
+  layout.respond(
+    200,
+    "{checked.name}, revision {number}",
+    """
+      <nav>
+      <a href="{addresses.plan(plan_id)}">See all revisions, or add one</a>
+      <a href="{revision}/mend">See which cables to shorten</a>
+      <a href="{revision}/violations.csv">Download the violations</a>
+      <a href="{revision}/plan.json">Download the plan file</a>
+      </nav>
+      {content(checked.report)}
+      """,
+  )
+}
+
+fn content(report: Report) -> Html {
   bus = report.tree.bus
   margin_ps = timing.margin_ps(report.tree, timing.present_lengths(report.tree))
   """

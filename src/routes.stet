@@ -1,12 +1,12 @@
 // What each address does.
 import error
-import markup
 import multipart
 import server/http { Anyone, Request, Response }
 import server/rate
 import server/rules
 import server/sheets
 import server/verbs { Verbs }
+import ./addresses
 import ./layout
 import ./list_pages { Entry }
 import ./mend { Mend }
@@ -69,30 +69,13 @@ fn show_history(_: Anyone, request: Request, id: Str, paging: Paging) -> Respons
 }
 
 fn show_report(_: Anyone, request: Request, id: Str, number: Int) -> Response {
-  file = stored_file(request, id, number)
-  request.compute(() => {
-    Checked { name, report } = check_stored(file)
-    layout.respond(
-      200,
-      "{name}, revision {number}",
-      """
-        <nav>
-        <a href="/plans/{id}">See all revisions, or add one</a>
-        <a href="/plans/{id}/revisions/{number}/mend">See which cables to shorten</a>
-        <a href="/plans/{id}/revisions/{number}/violations.csv">Download the violations</a>
-        <a href="/plans/{id}/revisions/{number}/plan.json">Download the plan file</a>
-        </nav>
-        {report_page.content(report)}
-        """,
-    )
-  })
+  with_revision(request, id, number, (_, checked) => report_page.respond(id, number, checked))
 }
 
 fn download_violations(_: Anyone, request: Request, id: Str, number: Int) -> Response {
-  file = stored_file(request, id, number)
-  request.compute(() => {
-    Checked { name, report } = check_stored(file)
-    sheets.download("{name} revision {number} violations.csv", report_sheet.violations(report))
+  with_revision(request, id, number, (_, checked) => {
+    sheet = report_sheet.violations(checked.report)
+    sheets.download("{checked.name} revision {number} violations.csv", sheet)
   })
 }
 
@@ -101,36 +84,12 @@ fn download_plan(_: Anyone, request: Request, id: Str, number: Int) -> Response 
 }
 
 fn show_mend(_: Anyone, request: Request, id: Str, number: Int) -> Response {
-  file = stored_file(request, id, number)
-  request.compute(() => {
-    Checked { name, report } = check_stored(file)
-    mend = Mend.of(report)
-    download: Html = match mend {
-      :lengths(_) => """
-        <a href="/plans/{id}/revisions/{number}/mended.json">Download the mended plan</a>
-        """
-      :impossible(_) => ""
-    }
-
-    layout.respond(
-      200,
-      "Mend for {name}, revision {number}",
-      """
-        <nav>
-        <a href="/plans/{id}/revisions/{number}">See the report</a>
-        <a href="/plans/{id}">See all revisions, or add one</a>
-        {download}
-        </nav>
-        {mend_page.content(report, mend)}
-        """,
-    )
-  })
+  with_revision(request, id, number, (_, checked) => mend_page.respond(id, number, checked))
 }
 
 fn download_mended(_: Anyone, request: Request, id: Str, number: Int) -> Response {
-  file = stored_file(request, id, number)
-  request.compute(() => {
-    report = check_stored(file).report
+  with_revision(request, id, number, (file, checked) => {
+    report = checked.report
     :lengths(lengths) = Mend.of(report) else fail error.new(409, mend_page.no_mend(report.tree.bus))
     mended = mended_file.write(file, report.tree, lengths) catch _ {
       panic("a stored file can be read")
@@ -140,15 +99,26 @@ fn download_mended(_: Anyone, request: Request, id: Str, number: Int) -> Respons
   })
 }
 
+// Gives `respond` a revision's file and its report. A large plan is slow to check and to write out,
+// so other requests are served meanwhile.
+fn with_revision(
+  request: Request,
+  id: Str,
+  number: Int,
+  respond: pure fn(Str, Checked) -> Response fails error.Error,
+) -> Response {
+  file = stored_file(request, id, number)
+  request.compute(() => {
+    checked = plan_file.check(file) catch _ { panic("a file is only stored if it's a tree") }
+    respond(file, checked)
+  })
+}
+
 fn stored_file(request: Request, id: Str, number: Int) -> Text {
   database.read(request, state => {
     row = error.found(state.files.get((id, number)))
     packing.unpack(row) else panic("a row is only stored if it can be read back")
   })
-}
-
-fn check_stored(file: Str) -> Checked {
-  plan_file.check(file) catch _ { panic("a file is only stored if it's a tree") }
 }
 
 fn add_plan(_: Anyone<Uploads>, request: Request, form: multipart.Form) -> Response {
@@ -177,7 +147,7 @@ fn store_upload(request: Request, form: multipart.Form, plan_id: Str?) -> Respon
     if plan_id is some(known) and not state.plans.has(known) { fail error.not_found() }
     id: Text = plan_id else tx.new_id()
     number = state.add_revision(id, upload, tx.now)
-    http.redirect("/plans/{id}/revisions/{number}")
+    http.redirect(addresses.revision(id, number))
   })
 }
 
