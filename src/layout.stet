@@ -1,4 +1,4 @@
-// What all of the pages share.
+// What all of the pages share, and the pages that say why a request failed.
 import error
 import markup
 import server/http { Request, Response }
@@ -25,4 +25,12 @@ pub fn respond(status: u16, title: Str, content: Html) -> Response {
 
 pub fn error_page(_: Request, failure: error.Error) -> Response {
   respond(failure.status, "Error {failure.status}", "<p>{failure.public_message()}</p>")
+}
+
+pub fn refusal_page(reason: Str) -> Response {
+  respond(
+    422,
+    "This plan wasn't stored",
+    "<p>{reason}</p><p>Correct the file, and upload it again.</p>",
+  )
 }

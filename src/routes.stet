@@ -1,29 +1,19 @@
-// What each address does.
+// What each address does. The two that save are in src/uploads.stet.
 import error
-import multipart
 import server/http { Anyone, Request, Response }
-import server/rate
-import server/rules
 import server/sheets
 import server/verbs { Verbs }
-import ./addresses
 import ./layout
 import ./list_pages { Entry }
 import ./mend { Mend }
 import ./mend_page
 import ./mended_file
 import ./packing
-import ./plan { max_file_bytes }
 import ./plan_file { Checked }
 import ./report_page
 import ./report_sheet
-import ./state { Upload, database }
-
-// The most that an upload may have besides its file. A browser's form needs far less.
-const max_form_bytes = 1_000_000
-
-type Uploads {}
-Uploads is http.Limit { rate = rate.Rate { name: "uploads", n: 1_000, per: 1h } }
+import ./state { database }
+import ./uploads
 
 pub fn add_routes(edit router: http.Router<()>) {
   router.read("GET /", show_home)
@@ -33,9 +23,9 @@ pub fn add_routes(edit router: http.Router<()>) {
   router.read("GET /plans/:id/revisions/:number/plan.json", download_plan)
   router.read("GET /plans/:id/revisions/:number/mend", show_mend)
   router.read("GET /plans/:id/revisions/:number/mended.json", download_mended)
-  router.with(http.Options { max_body: max_file_bytes + max_form_bytes }, uploads => {
-    uploads.write("POST /plans", add_plan)
-    uploads.write("POST /plans/:id/revisions", add_revision)
+  router.with(http.Options { max_body: uploads.max_body_bytes }, group => {
+    group.write("POST /plans", uploads.add_plan)
+    group.write("POST /plans/:id/revisions", uploads.add_revision)
   })
 }
 
@@ -119,48 +109,4 @@ fn stored_file(request: Request, id: Str, number: Int) -> Text {
     row = error.found(state.files.get((id, number)))
     packing.unpack(row) else panic("a row is only stored if it can be read back")
   })
-}
-
-fn add_plan(_: Anyone<Uploads>, request: Request, form: multipart.Form) -> Response {
-  store_upload(request, form, plan_id: none)
-}
-
-fn add_revision(_: Anyone<Uploads>, request: Request, id: Str, form: multipart.Form) -> Response {
-  store_upload(request, form, plan_id: id)
-}
-
-// With no `plan_id`, this starts a new plan.
-fn store_upload(request: Request, form: multipart.Form, plan_id: Str?) -> Response {
-  sent = form.file("plan") else fail error.bad_request("Choose a plan file to upload.")
-  if sent.content.size > max_file_bytes {
-    fail error.new(413, "A plan file may have at most 1,000,000 bytes.")
-  }
-
-  file = sent.content.utf8() else fail error.new(422, "A plan file has to be UTF-8 text.")
-  seed = packing.new_seed()
-  upload = match request.compute(() => check_upload(file, seed)) {
-    :tree(found) => found
-    :refused(reason) => return refusal(reason)
-  }
-
-  database.write(request, rules.no_caller(), (state, tx) => {
-    if plan_id is some(known) and not state.plans.has(known) { fail error.not_found() }
-    id: Text = plan_id else tx.new_id()
-    number = state.add_revision(id, upload, tx.now)
-    http.redirect(addresses.revision(id, number))
-  })
-}
-
-type Outcome = tree(Upload) | refused(Text)
-
-fn check_upload(file: Str, seed: u64) -> Outcome {
-  :tree(Upload.of(file, seed) catch e { return :refused(e.message) })
-}
-
-fn refusal(reason: Str) -> Response {
-  layout.respond(
-    422,
-    "This plan wasn't stored",
-    "<p>{reason}</p><p>Correct the file, and upload it again.</p>",
-  )
 }
