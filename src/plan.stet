@@ -14,8 +14,8 @@ pub const max_cable_fs = max_cable_mm * max_ps_per_m
 pub const max_part_fs = max_cable_fs + max_hub_ps * 1_000
 pub const max_path_fs = max_parts * max_part_fs
 
-// This has room for the most parts with the longest names, and keeps a file small enough for one
-// row.
+// This has room for the most parts with the longest names. It counts the file as it's uploaded, and
+// a packed row can be a third larger. Lowering it would keep larger stored files from unpacking.
 pub const max_file_bytes = 1_000_000
 
 pub type Millimeters = Int where 0 <= it <= max_cable_mm

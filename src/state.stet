@@ -58,7 +58,8 @@ pub fn Upload.of(file: Str, seed: u64) -> Upload {
 
 pub data Revision { uploaded: Moment, summary: Summary }
 
-// How far the plain files of an earlier release have been packed, in the order of their keys.
+// How far src/upgrade.stet has got with packing an earlier release's files, in the order of their
+// keys.
 pub type Progress = through(plan_id: Text, number: Int) | finished
 
 // The tables are on disk, since nothing is ever deleted from them.
@@ -98,26 +99,6 @@ pub fn State.add_revision(edit self, id: Str, upload: Upload, now: Moment) -> In
   @revisions.insert((id, number), Revision { uploaded: now, summary: upload.summary })
   @files.insert((id, number), upload.row)
   number
-}
-
-// One change's share of the files, which it holds in memory until it's saved.
-const files_at_once = 200
-const bytes_at_once = 2_000_000
-
-// Packs any plain files among the next few. Returns false if there were no more to look at.
-pub fn State.pack_next_files(edit self) -> Bool {
-  :through(plan_id, number) = @packing_progress else return false
-  keys = @revisions.all().after((plan_id, number)).limit(files_at_once).keys()
-  var bytes = 0
-  for key in keys {
-    row = @files.get(key) else panic("a revision has its file")
-    if not packing.is_packed(row) { @files.put(key, packing.pack(row, packing.new_seed())) }
-    @packing_progress = :through(key.0, key.1)
-    bytes += row.size
-    if bytes >= bytes_at_once { break }
-  }
-
-  not keys.is_empty()
 }
 
 pub State is saved_state.Stored {

@@ -8,7 +8,7 @@ fn upload_named(name: Str) -> Upload {
 
 fn new_row() -> Text { packing.pack("new", seed: 1) }
 
-fn revision_named(name: Str) -> Revision {
+pub fn revision_named(name: Str) -> Revision {
   Revision { uploaded: Moment.epoch(), summary: upload_named(name).summary }
 }
 
@@ -54,24 +54,6 @@ test "a file is never changed or removed" {
 test "a plain file may be packed, but only with the same text" {
   (file, rule) = each(("plain", "none"), ("other", kept))
   expect rule_broken_by(state => state.files.put(("a", 1), packing.pack(file, seed: 1))) == rule
-}
-
-test "every plain file gets packed, in several changes, and keeps its text" {
-  (count, size) = each((450, 0), (6, 1_000_000))
-  keys = List.filled_by(count, i => ("plan {i % 3}", 1 + i / 3))
-  var state = State {}, changes = 0
-  for i, key in keys {
-    file = "file {i}".pad_end(size)
-    state.revisions.put(key, revision_named("old"))
-    state.files.put(key, if i == 4 { packing.pack(file, seed: 1) } else { file })
-  }
-
-  while state.pack_next_files() { changes += 1 }
-  expect changes == 3
-  for i, key in keys {
-    row = state.files.get(key) else panic("it was stored")
-    expect packing.is_packed(row) and packing.unpack(row) == "file {i}".pad_end(size)
-  }
 }
 
 test "a revision is never changed or removed, and nor is its plan" {
