@@ -78,17 +78,6 @@ pub State is store.Tables
 
 pub const database = saved_state.Database<State>.new()
 
-// Each plan has the revisions from 1 to its latest, each with a file, and nothing else is stored.
-spec fn State.has_no_gaps(self) -> Bool {
-  (every id: Text { (@plans.row(id) else 1) >= 1 }) and every key: (Text, Int) {
-    is_in_range = 1 <= key.1 <= (@plans.row(key.0) else 0)
-    (@revisions.row(key) is not none) == is_in_range
-      and (@files.row(key) is not none) == is_in_range
-  }
-}
-
-pub proof fn new_store_has_no_gaps() { claim State {}.has_no_gaps() }
-
 // Returns the new revision's number. If there's no plan with this id, this starts one.
 pub fn State.add_revision(edit self, id: Str, upload: Upload, now: Moment) -> Int {
   claim @plans.row(id) == result and @files.row((id, result)) == upload.row
@@ -103,54 +92,83 @@ pub fn State.add_revision(edit self, id: Str, upload: Upload, now: Moment) -> In
 
 pub State is saved_state.Stored {
   fn rules(before: State, after: State, edit tx: Tx) {
-    State { plans, revisions, files, packing_progress: _ } = after
+    loses_nothing =
+      tx.keeps_rule("a revision is never changed or removed", after.loses_nothing(before))
+    proved require loses_nothing
 
-    nothing_is_lost = plans.all_changes(before.plans, (_, _, latest) => latest is not none)
-      and revisions.all_old_rows(before.revisions, _ => false)
-      and files.all_changes(before.files, (_, was, saved) => {
-        // The one edit that's allowed is to pack a plain file.
-        file = was else return true
-        not packing.is_packed(file) and saved is some(row) and packing.unpack(row) == file
-      })
+    counts_up =
+      tx.keeps_rule("a plan's number goes up by one, to a stored revision", after.counts_up(before))
+    proved require counts_up
 
-    is_kept = tx.keeps_rule("a revision is never changed or removed", nothing_is_lost)
-    proved require is_kept
+    adds_whole_revisions = tx.keeps_rule(
+      "a revision is added with its file, as its plan's latest",
+      after.adds_whole_revisions(before),
+    )
+    proved require adds_whole_revisions
 
-    counts_up = plans.all_changes(before.plans, (id, was, latest) => {
-      number = (was else 0) + 1
-      latest == number and revisions.has((id, number))
-    })
+    packs_files = tx.keeps_rule("a file is packed when it's saved", after.packs_files(before))
+    proved require packs_files
 
-    is_numbered = tx.keeps_rule("a plan's number goes up by one, to a stored revision", counts_up)
-    proved require is_numbered
-
-    nothing_is_loose = files.all_changes(before.files, (key, _, _) => revisions.has(key))
-      and revisions.all_changes(before.revisions, (key, _, _) => {
-        files.has(key) and plans.get(key.0) == key.1
-      })
-
-    is_whole =
-      tx.keeps_rule("a revision is added with its file, as its plan's latest", nothing_is_loose)
-    proved require is_whole
-
-    none_is_plain = files.all_changes(before.files, (_, _, saved) => {
-      saved is some(row) and packing.is_packed(row)
-    })
-
-    is_packed = tx.keeps_rule("a file is packed when it's saved", none_is_plain)
-    proved require is_packed
-
+    // These two are only proved, since checking them would hold up every other writer.
     if not tx.skips_proof {
       proved require if before.has_no_gaps() { after.has_no_gaps() }
+      proved require after.adds_true_summaries(before)
+    }
+  }
+}
 
-      // This one is only proved, since reading the file again would hold up every other writer.
-      proved require every key: (Text, Int) {
-        if before.revisions.row(key) is none and revisions.row(key) is some(added) {
-          files.row(key) is some(row)
-            and packing.unpack(row) is some(file)
-            and summary_of(file) == added.summary
-        }
-      }
+// The rules that are checked at each change are `inline`, since the prover has to see into them to
+// follow the upgrade's loop.
+
+inline fn State.loses_nothing(self, before: State) -> Bool {
+  // Every field is named, so that a new table can't be left out of this rule by mistake.
+  State { plans, revisions, files, packing_progress: _ } = self
+
+  plans.all_changes(before.plans, (_, _, latest) => latest is not none)
+    and revisions.all_old_rows(before.revisions, _ => false)
+    and files.all_changes(before.files, (_, was, saved) => {
+      // The one edit that's allowed is to pack a plain file.
+      file = was else return true
+      not packing.is_packed(file) and saved is some(row) and packing.unpack(row) == file
+    })
+}
+
+inline fn State.counts_up(self, before: State) -> Bool {
+  @plans.all_changes(before.plans, (id, was, latest) => {
+    number = (was else 0) + 1
+    latest == number and @revisions.has((id, number))
+  })
+}
+
+inline fn State.adds_whole_revisions(self, before: State) -> Bool {
+  @files.all_changes(before.files, (key, _, _) => @revisions.has(key))
+    and @revisions.all_changes(before.revisions, (key, _, _) => {
+      @files.has(key) and @plans.get(key.0) == key.1
+    })
+}
+
+inline fn State.packs_files(self, before: State) -> Bool {
+  @files.all_changes(before.files, (_, _, saved) => saved is some(row) and packing.is_packed(row))
+}
+
+// Each plan has the revisions from 1 to its latest, each with a file, and nothing else is stored.
+spec fn State.has_no_gaps(self) -> Bool {
+  (every id: Text { (@plans.row(id) else 1) >= 1 }) and every key: (Text, Int) {
+    is_in_range = 1 <= key.1 <= (@plans.row(key.0) else 0)
+    (@revisions.row(key) is not none) == is_in_range
+      and (@files.row(key) is not none) == is_in_range
+  }
+}
+
+pub proof fn new_store_has_no_gaps() { claim State {}.has_no_gaps() }
+
+// Each new revision has the summary of its own file.
+spec fn State.adds_true_summaries(self, before: State) -> Bool {
+  every key: (Text, Int) {
+    if before.revisions.row(key) is none and @revisions.row(key) is some(added) {
+      @files.row(key) is some(row)
+        and packing.unpack(row) is some(file)
+        and summary_of(file) == added.summary
     }
   }
 }

@@ -27,10 +27,10 @@ fn rule_broken_by(change: fn(edit State)) -> Text {
   tx.broken_rule.map(name => "{name}") else "none"
 }
 
-const kept = "a revision is never changed or removed"
-const numbered = "a plan's number goes up by one, to a stored revision"
-const whole = "a revision is added with its file, as its plan's latest"
-const packed = "a file is packed when it's saved"
+const loses_nothing = "a revision is never changed or removed"
+const counts_up = "a plan's number goes up by one, to a stored revision"
+const adds_whole_revisions = "a revision is added with its file, as its plan's latest"
+const packs_files = "a file is packed when it's saved"
 
 // Stores a revision and its file, and leaves the plan's number as it is.
 fn State.put_rows(edit self, id: Str, number: Int) {
@@ -47,24 +47,25 @@ test "a revision can be added to a plan, or start one" {
 
 test "a file is never changed or removed" {
   number = each(1, 2)
-  expect rule_broken_by(state => state.files.put(("a", number), new_row())) == kept
-  expect rule_broken_by(state => state.files.remove(("a", number))) == kept
+  expect rule_broken_by(state => state.files.put(("a", number), new_row())) == loses_nothing
+  expect rule_broken_by(state => state.files.remove(("a", number))) == loses_nothing
 }
 
 test "a plain file may be packed, but only with the same text" {
-  (file, rule) = each(("plain", "none"), ("other", kept))
+  (file, rule) = each(("plain", "none"), ("other", loses_nothing))
   expect rule_broken_by(state => state.files.put(("a", 1), packing.pack(file, seed: 1))) == rule
 }
 
 test "a revision is never changed or removed, and nor is its plan" {
-  expect rule_broken_by(state => state.revisions.put(("a", 1), revision_named("new"))) == kept
-  expect rule_broken_by(state => state.revisions.remove(("a", 1))) == kept
-  expect rule_broken_by(state => state.plans.remove("a")) == kept
+  expect rule_broken_by(state => state.revisions.put(("a", 1), revision_named("new")))
+    == loses_nothing
+  expect rule_broken_by(state => state.revisions.remove(("a", 1))) == loses_nothing
+  expect rule_broken_by(state => state.plans.remove("a")) == loses_nothing
 }
 
 test "a plan's number can't go down, or name a revision that isn't stored" {
   (id, number) = each(("a", 1), ("a", 0), ("a", 3), ("b", 0), ("b", 1))
-  expect rule_broken_by(state => state.plans.put(id, number)) == numbered
+  expect rule_broken_by(state => state.plans.put(id, number)) == counts_up
 }
 
 test "a plan's numbers start at 1, and skip none" {
@@ -72,17 +73,17 @@ test "a plan's numbers start at 1, and skip none" {
   expect rule_broken_by(state => {
     state.put_rows(id, number)
     state.plans.put(id, number)
-  }) == numbered
+  }) == counts_up
 }
 
 test "a file isn't stored without its revision, or a revision without its file or its plan" {
-  expect rule_broken_by(state => state.files.put(("a", 3), new_row())) == whole
-  expect rule_broken_by(state => state.put_rows("a", 3)) == whole
-  expect rule_broken_by(state => state.put_rows("b", 1)) == whole
+  expect rule_broken_by(state => state.files.put(("a", 3), new_row())) == adds_whole_revisions
+  expect rule_broken_by(state => state.put_rows("a", 3)) == adds_whole_revisions
+  expect rule_broken_by(state => state.put_rows("b", 1)) == adds_whole_revisions
   expect rule_broken_by(state => {
     state.revisions.put(("a", 3), revision_named("new"))
     state.plans.put("a", 3)
-  }) == whole
+  }) == adds_whole_revisions
 }
 
 test "a plain file isn't saved" {
@@ -90,7 +91,7 @@ test "a plain file isn't saved" {
     state.put_rows("a", 3)
     state.plans.put("a", 3)
     state.files.put(("a", 3), example)
-  }) == packed
+  }) == packs_files
 }
 
 test "a summary counts each kind of violation" {
