@@ -1,4 +1,5 @@
 // Plans and their pieces, for the other modules' tests.
+import json
 import ./plan { Bus, HubModel, Millimeters, Name, Part, Plan, Positive }
 import ./report { Report }
 import ./tree { Tree }
@@ -12,6 +13,12 @@ pub const desk: Text = [
   `{"name": "desk", "hub_model": "H4", "parent": "root", "cable_mm": 1000, "min_cable_mm": 1000},`,
   `{"name": "camera", "parent": "desk", "port": 2, "cable_mm": 9001}]}`,
 ].join("")
+
+const desk_in_readme: Str = embed "../examples/desk.json"
+
+test "the Desk that the tests mend is the one in README.md's example" {
+  expect json.equals(desk_in_readme, desk)
+}
 
 // A hub with four devices, where a millimeter of cable takes a picosecond. Its paths take 1,100,
 // 1,150, 1,200 and 1,300 ps. `minimums` gives the bus or a part a min_cable_mm, as it's to be
