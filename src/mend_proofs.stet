@@ -7,13 +7,7 @@ proof fn needs_no_change(report: Report) {
   claim is_mend(report.tree, timing.present_lengths(report.tree))
   claim changes(report.tree, timing.present_lengths(report.tree)) == 0
 
-  tree = report.tree
-  lengths = timing.present_lengths(tree)
-  prove every end in 0..tree.nodes.size {
-    if is_leaf(tree, end) { is_in_time(tree, lengths, end) }
-  }
-
-  timing.leaves_are_slowest(tree, lengths)
+  timing.leaves_are_slowest(report.tree, timing.present_lengths(report.tree))
 }
 
 proof fn filter_twice(
@@ -55,13 +49,7 @@ proof fn none_is_stuck(report: Report, step_mm: StepMillimeters) {
   require are_stuck(report, step_mm, [])
   claim is_mend_in_steps(report.tree, step_mm, shortest_lengths(report.tree, step_mm))
 
-  tree = report.tree
-  shortest = shortest_lengths(tree, step_mm)
-  prove every end in 0..tree.nodes.size {
-    if is_leaf(tree, end) { is_in_time(tree, shortest, end) }
-  }
-
-  timing.leaves_are_slowest(tree, shortest)
+  timing.leaves_are_slowest(report.tree, shortest_lengths(report.tree, step_mm))
 }
 
 proof fn shortest_is_fastest(tree: Tree, step_mm: StepMillimeters, end: Int) {
@@ -106,8 +94,6 @@ proof fn kept_cables_add_up(
   decreases end + 1
 
   if end >= 0 {
-    timing.one_more_cable(tree, cuts, end)
-    timing.one_more_cable(tree, shortest, end)
     kept_cables_add_up(tree, shortest, cables, kept, cuts, above_of(tree, end))
   }
 }

@@ -98,10 +98,4 @@ pub proof fn leaves_are_slowest(tree: Tree, lengths: [Millimeters]) {
   claim every at in 0..tree.nodes.size { is_in_time(tree, lengths, at) } by {
     leaves_are_worst(tree, end => path_fs(tree, lengths, end), tree.bus.budget_ps * 1_000, at)
   }
-
-  prove every end in 0..tree.nodes.size {
-    path_fs(tree, lengths, above_of(tree, end)) <= path_fs(tree, lengths, end)
-  } by {
-    one_more_cable(tree, lengths, end)
-  }
 }
